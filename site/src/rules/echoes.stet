@@ -1,0 +1,66 @@
+// What comes back from a click.
+import ./geometry { Point, Wall }
+
+// All that an ear can tell about an echo. `distance` is to the wall, in centimeters. `side` is in
+// degrees, from -90 at the left ear to 90 at the right. Two ears can't tell ahead from behind, so
+// both of those are 0.
+pub data Echo { distance: Distance, side: Side }
+
+pub type Distance = Int where 0 <= it <= 1250
+pub type Side = Int where -90 <= it <= 90
+
+// An echo, with the position in the room's list of the wall that it came from.
+pub data Reflection { wall: Int, echo: Echo }
+
+// Whether a click can get to this wall and straight back.
+pub fn has_clear_path(walls: [Wall], index: Int, spot: Point) -> Bool {
+  walls[index].faces(spot) and not walls.any(other => other.blocks(walls[index], spot))
+}
+
+pub fn reflections(walls: [Wall], spot: Point) -> List<Reflection> {
+  // Each wall gives at most one echo.
+  claim every later in 0..result.size {
+    every earlier in 0..later { result[earlier].wall < result[later].wall }
+  }
+
+  // It gives one only if it faces the spot and no wall is in the way.
+  claim every found in result {
+    0 <= found.wall < walls.size
+      and walls[found.wall].faces(spot)
+      and (every other in walls { not other.blocks(walls[found.wall], spot) })
+      and found.echo == echo_from(walls[found.wall], spot)
+  }
+
+  // No clear path goes unheard. Where walls overlap, one of them answers for both.
+  claim every index in 0..walls.size {
+    if has_clear_path(walls, index, spot) {
+      any found in result {
+        found.wall == index or walls[found.wall].shares_path(walls[index], spot)
+      }
+    }
+  }
+
+  var heard = List<Reflection>()
+  for index, wall in walls {
+    if not has_clear_path(walls, index, spot) { continue }
+    if heard.any(found => walls[found.wall].shares_path(wall, spot)) { continue }
+    heard.push(Reflection { wall: index, echo: echo_from(wall, spot) })
+  }
+
+  heard
+}
+
+// The echoes from a spot, soonest first. Nothing in them says which wall each came from.
+pub fn echoes(walls: [Wall], spot: Point) -> List<Echo> {
+  claim is_permutation(result, reflections(walls, spot).map(found => found.echo))
+
+  reflections(walls, spot).map(found => found.echo).sorted_by(echo => (echo.distance, echo.side))
+}
+
+fn echo_from(wall: Wall, spot: Point) -> Echo {
+  (x, y) = wall.reach(spot)
+  Echo {
+    distance: x.hypot(y).round().to_int_clamped(0, 1250),
+    side: x.atan2(y.abs()).to_degrees().round().to_int_clamped(-90, 90),
+  }
+}

@@ -1,0 +1,86 @@
+// The floor, its walls, and the path that a click takes to a wall and back. Lengths are whole
+// centimeters, so whether a path is clear never depends on rounding.
+
+pub const floor_width = 1000
+pub const floor_depth = 700
+
+// x runs to the right. y runs down the screen, and the listener always faces up it.
+pub data Point { x: Int, y: Int } where 0 <= x <= floor_width and 0 <= y <= floor_depth
+
+pub data Wall { start: Point, end: Point }
+
+// A click comes back to the listener only if it meets a wall square on. So its path is the
+// perpendicular from the spot to the wall, and a place is best described in that path's terms:
+// `aside` is how far it is off the path, and `out` is how far along. Both are multiplied by the
+// wall's length, which keeps them whole.
+data Sighting { aside: Int, out: Int }
+
+fn sight(wall: Wall, spot: Point, point: Point) -> Sighting {
+  (dx, dy) = (wall.end.x - wall.start.x, wall.end.y - wall.start.y)
+  (x, y) = (point.x - spot.x, point.y - spot.y)
+  out = dx * y - dy * x
+  is_flipped = dx * (wall.start.y - spot.y) - dy * (wall.start.x - spot.x) < 0
+  Sighting { aside: dx * x + dy * y, out: if is_flipped { -out } else { out } }
+}
+
+// Whether the perpendicular from the spot lands on the wall, ends included. A wall that's edge on
+// to the spot has no face to reflect from.
+pub fn Wall.faces(self, spot: Point) -> Bool {
+  start = sight(self, spot, @start)
+  start.out > 0 and start.aside <= 0 <= sight(self, spot, @end).aside
+}
+
+// Whether this wall touches the path from the spot to `target`, anywhere short of the target.
+pub fn Wall.blocks(self, target: Wall, spot: Point) -> Bool {
+  depth = sight(target, spot, target.start).out
+  depth > 0 and meets_path(sight(target, spot, @start), sight(target, spot, @end), depth)
+}
+
+// Every point of the segment from a to b is a blend of its ends, with some weight on each.
+spec fn is_on_path(a: Sighting, b: Sighting, depth: Int, weights: (Int, Int)) -> Bool {
+  (on_a, on_b) = weights
+  on_a >= 0
+    and on_b >= 0
+    and on_a + on_b > 0
+    and on_a * a.aside + on_b * b.aside == 0
+    and 0 <= on_a * a.out + on_b * b.out < depth * (on_a + on_b)
+}
+
+fn meets_path(a: Sighting, b: Sighting, depth: Int) -> Bool {
+  require depth > 0
+
+  // This is true just when some point of the segment is on the path.
+  claim result == any weights: (Int, Int) { is_on_path(a, b, depth, weights) }
+
+  if min(a.aside, b.aside) > 0 or max(a.aside, b.aside) < 0 { return false }
+  (on_a, on_b) = weights_at_line(a, b)
+  is_met = 0 <= on_a * a.out + on_b * b.out < depth * (on_a + on_b)
+  prove is_met == is_on_path(a, b, depth, (on_a, on_b))
+  is_met
+}
+
+// The point where a segment crosses the path's line. If it lies along that line, this is its
+// nearest point to the spot.
+fn weights_at_line(a: Sighting, b: Sighting) -> (Int, Int) {
+  if a.aside != b.aside { return (b.aside.abs(), a.aside.abs()) }
+  if min(a.out, b.out) < 0 < max(a.out, b.out) { return (b.out.abs(), a.out.abs()) }
+  if a.out.abs() <= b.out.abs() { (1, 0) } else { (0, 1) }
+}
+
+// Whether a click meets both walls square on at the same point, as it does where two overlap.
+pub fn Wall.shares_path(self, other: Wall, spot: Point) -> Bool {
+  depth = sight(self, spot, @start).out
+  @faces(spot)
+    and other.faces(spot)
+    and sight(self, spot, other.start).out == depth
+    and sight(self, spot, other.end).out == depth
+}
+
+// Where a click from the spot meets the wall's line, measured from the spot.
+pub fn Wall.reach(self, spot: Point) -> (F64, F64) {
+  require @start != @end
+
+  (dx, dy) = (@end.x - @start.x, @end.y - @start.y)
+  scale = F64(dx * (@start.y - spot.y) - dy * (@start.x - spot.x)) / F64(dx * dx + dy * dy)
+  (F64(-dy) * scale, F64(dx) * scale)
+}
