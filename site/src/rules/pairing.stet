@@ -1,0 +1,103 @@
+// Comparing what two rooms give back from one spot.
+import ./echoes { Echo }
+
+// Two echoes sound alike if they're within this many centimeters, and this many degrees.
+pub const distance_tolerance = 30
+pub const side_tolerance = 10
+
+pub fn sound_alike(a: Echo, b: Echo) -> Bool {
+  claim result == (-30 <= a.distance - b.distance <= 30 and -10 <= a.side - b.side <= 10)
+
+  (Int(a.distance) - b.distance).abs() <= distance_tolerance
+    and (Int(a.side) - b.side).abs() <= side_tolerance
+}
+
+// For each of the hidden room's first few echoes, `partners` has the position of one of the
+// player's that sounds like it, or none. No echo is the partner of two.
+spec fn is_one_to_one(hidden: [Echo], built: [Echo], partners: [Int?]) -> Bool {
+  partners.size <= hidden.size and every i in 0..partners.size {
+    if partners[i] is some(j) {
+      0 <= j < built.size
+        and sound_alike(hidden[i], built[j])
+        and every earlier in 0..i { partners[earlier] != partners[i] }
+    }
+  }
+}
+
+pub spec fn is_pairing(hidden: [Echo], built: [Echo], partners: [Int?]) -> Bool {
+  partners.size == hidden.size and is_one_to_one(hidden, built, partners)
+}
+
+pub fn pair_count(partners: [Int?]) -> Int { partners.count(partner => partner is not none) }
+
+// Pairs as many echoes as can be paired. Giving each its nearest partner wouldn't do, since that
+// may take the only one that suits another.
+pub fn pair_up(hidden: [Echo], built: [Echo]) -> List<Int?> {
+  claim is_pairing(hidden, built, result)
+  claim every rival: List<Int?> {
+    if is_pairing(hidden, built, rival) { pair_count(rival) <= pair_count(result) }
+  }
+
+  best_completion(hidden, built, [])
+}
+
+// A room has only a few echoes, and few of them sound alike, so this tries every choice.
+fn best_completion(hidden: [Echo], built: [Echo], chosen: [Int?]) -> List<Int?> {
+  proved require is_one_to_one(hidden, built, chosen)
+  claim is_pairing(hidden, built, result)
+  claim every rival: List<Int?> {
+    if is_pairing(hidden, built, rival) and rival[..chosen.size] == chosen {
+      pair_count(rival) <= pair_count(result)
+    }
+  }
+
+  next = hidden.get(chosen.size) else return chosen
+  var best = best_completion(hidden, built, chosen + [none])
+  for j, echo in built {
+    invariant is_pairing(hidden, built, best)
+    invariant every rival: List<Int?> {
+      if is_pairing(hidden, built, rival)
+          and rival[..chosen.size] == chosen
+          and (rival[chosen.size] else -1) < j {
+        pair_count(rival) <= pair_count(best)
+      }
+    }
+
+    if chosen.has(j) or not sound_alike(next, echo) { continue }
+    tried = best_completion(hidden, built, chosen + [some(j)])
+    if pair_count(tried) >= pair_count(best) { best = tried }
+  }
+
+  best
+}
+
+// Whether every echo of each room can have a partner of its own in the other.
+pub spec fn can_all_pair(hidden: [Echo], built: [Echo]) -> Bool {
+  hidden.size == built.size and any partners: List<Int?> {
+    is_pairing(hidden, built, partners) and pair_count(partners) == hidden.size
+  }
+}
+
+pub data Comparison { hidden: List<Echo>, built: List<Echo>, partners: List<Int?> }
+
+pub fn compare(hidden: [Echo], built: [Echo]) -> Comparison {
+  claim result.hidden == hidden and result.built == built
+  claim result.is_match() == can_all_pair(hidden, built)
+
+  Comparison { hidden, built, partners: pair_up(hidden, built) }
+}
+
+pub fn Comparison.paired(self) -> Int { pair_count(@partners) }
+
+// How many of the player's echoes have no partner.
+pub fn Comparison.strays(self) -> Int { @built.size - @paired() }
+
+pub fn Comparison.is_match(self) -> Bool { @paired() == @hidden.size and @strays() == 0 }
+
+// Nobody is refused for building exactly the right thing.
+pub proof fn same_echoes_pair(heard: [Echo]) {
+  claim can_all_pair(heard, heard)
+
+  spec partners = range_list(0, heard.size).map(i => some(i))
+  prove is_pairing(heard, heard, partners) and pair_count(partners) == heard.size
+}

@@ -1,0 +1,40 @@
+import ./echoes { Echo }
+
+fn at(distance: Int, side: Int = 0) -> Echo { Echo { distance, side } }
+
+test "echoes pair within 30 cm and 10 degrees, and no further" {
+  expect compare([at(200, side: 40)], [at(230, side: 30)]).is_match()
+  expect compare([at(200, side: 40)], [at(170, side: 50)]).is_match()
+  expect not compare([at(200)], [at(231)]).is_match()
+  expect not compare([at(200)], [at(200, side: -11)]).is_match()
+  expect not compare([at(200, side: 45)], [at(200, side: -45)]).is_match()
+}
+
+test "one echo can't stand in for two" {
+  comparison = compare([at(200), at(210)], [at(205)])
+  expect comparison.paired() == 1 and comparison.strays() == 0 and not comparison.is_match()
+}
+
+test "an echo too many spoils a match" {
+  comparison = compare([at(200)], [at(195), at(205)])
+  expect comparison.paired() == 1 and comparison.strays() == 1 and not comparison.is_match()
+}
+
+test "an echo gives up its nearest partner if another needs it" {
+  expect pair_up([at(200), at(235)], [at(172), at(210)]) == [some(0), some(1)]
+}
+
+test "silence matches only silence" {
+  expect compare([], []).is_match()
+  expect not compare([at(200)], []).is_match()
+  expect not compare([], [at(200)]).is_match()
+}
+
+type Step = Int where 0 <= it <= 3
+type Crowd = List<(Step, Step)> where it.size <= 5
+
+test "as many echoes pair whichever room is the hidden one" (a: Crowd, b: Crowd) {
+  first = a.map(((far, side)) => at(200 + far * 20, side: side * 8))
+  second = b.map(((far, side)) => at(200 + far * 20, side: side * 8))
+  expect compare(first, second).paired() == compare(second, first).paired()
+}
