@@ -18,6 +18,9 @@ pub fn has_clear_path(walls: [Wall], index: Int, spot: Point) -> Bool {
 }
 
 pub fn reflections(walls: [Wall], spot: Point) -> List<Reflection> {
+  claim never panics
+  claim terminates
+
   // Each wall gives at most one echo.
   claim every later in 0..result.size {
     every earlier in 0..later { result[earlier].wall < result[later].wall }
@@ -42,6 +45,8 @@ pub fn reflections(walls: [Wall], spot: Point) -> List<Reflection> {
 
   var heard = List<Reflection>()
   for index, wall in walls {
+    invariant every found in heard { 0 <= found.wall < index }
+
     if not has_clear_path(walls, index, spot) { continue }
     if heard.any(found => walls[found.wall].shares_path(wall, spot)) { continue }
     heard.push(Reflection { wall: index, echo: echo_from(wall, spot) })

@@ -13,7 +13,10 @@ pub data Wall { start: Point, end: Point }
 // perpendicular from the spot to the wall, and a place is best described in that path's terms:
 // `aside` is how far it is off the path, and `out` is how far along. Both are multiplied by the
 // wall's length, which keeps them whole.
-data Sighting { aside: Int, out: Int }
+data Sighting { aside: Scaled, out: Scaled }
+
+// No product of two distances on the floor is as large as this.
+type Scaled = Int where -2_000_000 <= it <= 2_000_000
 
 fn sight(wall: Wall, spot: Point, point: Point) -> Sighting {
   (dx, dy) = (wall.end.x - wall.start.x, wall.end.y - wall.start.y)
@@ -46,7 +49,7 @@ spec fn is_on_path(a: Sighting, b: Sighting, depth: Int, weights: (Int, Int)) ->
     and 0 <= on_a * a.out + on_b * b.out < depth * (on_a + on_b)
 }
 
-fn meets_path(a: Sighting, b: Sighting, depth: Int) -> Bool {
+fn meets_path(a: Sighting, b: Sighting, depth: Scaled) -> Bool {
   require depth > 0
 
   // This is true just when some point of the segment is on the path.

@@ -44,12 +44,16 @@ pub fn pair_up(hidden: [Echo], built: [Echo]) -> List<Int?> {
 // A room has only a few echoes, and few of them sound alike, so this tries every choice.
 fn best_completion(hidden: [Echo], built: [Echo], chosen: [Int?]) -> List<Int?> {
   proved require is_one_to_one(hidden, built, chosen)
+  claim never panics except ["deep recursion"]
+  claim terminates
   claim is_pairing(hidden, built, result)
   claim every rival: List<Int?> {
     if is_pairing(hidden, built, rival) and rival[..chosen.size] == chosen {
       pair_count(rival) <= pair_count(result)
     }
   }
+
+  decreases hidden.size - chosen.size
 
   next = hidden.get(chosen.size) else return chosen
   var best = best_completion(hidden, built, chosen + [none])
@@ -100,4 +104,11 @@ pub proof fn same_echoes_pair(heard: [Echo]) {
 
   spec partners = range_list(0, heard.size).map(i => some(i))
   prove is_pairing(heard, heard, partners) and pair_count(partners) == heard.size
+}
+
+// Nor is anybody let off an echo that they have nothing like.
+pub proof fn no_echo_is_overlooked(hidden: [Echo], built: [Echo], partners: [Int?], index: Int) {
+  require is_pairing(hidden, built, partners) and pair_count(partners) == hidden.size
+  require 0 <= index < hidden.size
+  claim any echo in built { sound_alike(hidden[index], echo) }
 }

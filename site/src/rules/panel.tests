@@ -1,0 +1,23 @@
+import ./geometry { Point, Wall }
+
+test "a panel snaps to the nearest 10 cm and 5 degrees" {
+  expect Panel.near(400, 504, 346, 32) == Panel { length: 400, x: 500, y: 350, angle: 30 }
+  expect Panel.near(400, 505, 344, 33) == Panel { length: 400, x: 510, y: 340, angle: 35 }
+}
+
+test "a panel turns right round, either way" {
+  panel = Panel.near(400, 500, 350, 0)
+  expect panel.turned(-5).angle == 175
+  expect panel.turned(178) == panel and panel.turned(-360) == panel
+}
+
+test "a panel stops at the floor's edge, and moves off it to turn" {
+  panel = Panel.near(400, 500, 350, 0).slid(9000, -9000)
+  expect (panel.x, panel.y) == (800, 0)
+  expect panel.turned(90).y == 200
+}
+
+test "a panel's ends are half its length from its middle" {
+  expect Panel.near(400, 500, 350, 30).wall()
+    == Wall { start: Point { x: 327, y: 250 }, end: Point { x: 673, y: 450 } }
+}
