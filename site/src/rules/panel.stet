@@ -1,5 +1,6 @@
 // A wall panel that's been stood on the floor. Hidden rooms are made of these too, so each can be
 // rebuilt exactly.
+import json { Json }
 import ./geometry { Point, Wall, floor_depth, floor_width }
 
 // Panels slide in steps of this many centimeters, and turn in steps of this many degrees.
@@ -14,6 +15,8 @@ pub type Angle = Int where 0 <= it < 180 and it % turn_step == 0
 // x and y are the panel's middle.
 pub data Panel { length: Length, x: Int, y: Int, angle: Angle }
   where x % slide_step == 0 and y % slide_step == 0 and is_on_floor(length, x, y, angle)
+
+pub Panel is Json
 
 fn is_on_floor(length: Length, x: Int, y: Int, angle: Angle) -> Bool {
   (dx, dy) = half_span(length, angle)
