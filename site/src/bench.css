@@ -1,0 +1,47 @@
+#bench { background: radial-gradient(circle at 50% 45%, #262019, #181512 80%); touch-action: none }
+
+.panel { outline: none; --wood: #d9974a }
+.panel.chosen { --wood: var(--yours) }
+.panel.leaving { opacity: 0.3 }
+.panel:focus-visible .tag { stroke: white; stroke-width: 5 }
+
+.body { cursor: grab }
+.end { cursor: crosshair }
+.body:active { cursor: grabbing }
+
+/* These unseen shapes make a panel easy to catch. */
+line.reach { stroke: transparent; stroke-width: 52 }
+circle.reach { fill: transparent }
+
+.board { stroke: var(--wood); stroke-width: 13 }
+.tag { fill: var(--wood) }
+.body text { fill: #21160a; font-size: 22px }
+.knob { fill: #21160a; stroke: var(--wood); stroke-width: 5 }
+.chosen .knob, .end:hover .knob { stroke: #fff3df }
+
+.rack { display: flex; flex-wrap: wrap; gap: 4px }
+
+.rack button {
+  display: grid;
+  gap: 3px;
+  place-content: center;
+  justify-items: center;
+  width: 56px;
+  height: 44px;
+  padding: 4px 0 0;
+  border: 1px solid #5a4326;
+  border-radius: 8px;
+  background: #261e14;
+  font-size: 0.72rem;
+  white-space: nowrap;
+  cursor: grab;
+  touch-action: none;
+  user-select: none;
+}
+
+.plank { height: 6px; border-radius: 2px; background: var(--yours) }
+.rack .out { border: 1px dashed var(--edge); background: none; color: var(--faint) }
+.out .plank { opacity: 0.25 }
+.rack [aria-pressed="true"] { border-color: var(--yours) }
+
+.tool-buttons { display: flex }

@@ -1,0 +1,125 @@
+// The workbench, where the player builds their room.
+import icons { Icon }
+import ./floor { Grid, WallLine, meters }
+import ./game
+import ./hands
+import ./rules/panel { Panel, turn_step }
+
+pub view Bench() {
+  <section
+    class="side yours"
+    aria-label="Your room"
+    on.pointerup={hands.let_go(event)}
+    on.pointercancel={hands.interrupt(event)}
+  >
+    <div class="frame">
+      <h2>"Your room"</h2>
+      <svg
+        id="bench"
+        class="floor"
+        viewBox={floor.view_box}
+        role="group"
+        aria-label="The workbench"
+      >
+        <Grid/>
+        for index, slot in hands.layout key index {
+          // A panel that's being carried off the floor is still drawn, so that it keeps the
+          // pointer.
+          carried = if hands.dragged is some(drag) and drag.index == index {
+            some(drag.held_panel())
+          } else {
+            slot
+          }
+          if carried is some(shown) {
+            <LoosePanel index={index} shown={shown} is_leaving={slot is none}/>
+          }
+        }
+      </svg>
+    </div>
+    <div class="tools">
+      <Rack/>
+      <PanelTools/>
+    </div>
+  </section>
+}
+
+view LoosePanel(index: Int, shown: Panel, is_leaving: Bool) {
+  live wall = shown.wall()
+
+  <g
+    class="panel"
+    class.chosen={hands.chosen == index}
+    class.leaving={is_leaving}
+    tabindex="0"
+    role="group"
+    aria-label="Panel {index + 1}: {meters(shown.x)} across, {meters(shown.y)} down, turned {shown.angle}°"
+    on.focus={hands.choose(index)}
+  >
+    <g
+      class="body"
+      on.pointerdown={hands.grab(index, :middle, event)}
+      on.pointermove={hands.drag(event)}
+    >
+      <WallLine class="reach" wall={@wall}/>
+      <WallLine class="board" wall={@wall}/>
+      <circle class="tag" cx={shown.x} cy={shown.y} r="17"/>
+      <text x={shown.x} y={shown.y}>"{index + 1}"</text>
+    </g>
+    for which, end in [@wall.start, @wall.end] key which {
+      <g
+        class="end"
+        on.pointerdown={hands.grab(index, :end, event)}
+        on.pointermove={hands.drag(event)}
+      >
+        <circle class="reach" cx={end.x} cy={end.y} r="34"/>
+        <circle class="knob" cx={end.x} cy={end.y} r="12"/>
+      </g>
+    }
+  </g>
+}
+
+view Rack() {
+  <div class="rack" role="group" aria-label="Panels">
+    for index, slot in game.current.layout key index {
+      length = game.hidden.panels[index].length
+      <button
+        class="plain"
+        class.out={slot is not none}
+        aria-label="Panel {index + 1}"
+        aria-pressed={hands.chosen == index and slot is not none}
+        on.click={hands.click_rack(index, event)}
+        on.pointerdown={hands.grab(index, :rack, event)}
+        on.pointermove={hands.drag(event)}
+      >
+        <span class="plank" style.width="{length / 16}px"></span>
+        <span><b>"{index + 1}"</b>" · {length / 100} m"</span>
+      </button>
+    }
+  </div>
+}
+
+view PanelTools() {
+  live has_none = hands.chosen_panel is none
+
+  <div class="tool-buttons">
+    <Tool label="Turn left" disabled={@has_none} on.click={hands.turn(-turn_step)}>
+      <Icon name={icons.rotate_ccw}/>
+    </Tool>
+    <Tool label="Turn right" disabled={@has_none} on.click={hands.turn(turn_step)}>
+      <Icon name={icons.rotate_cw}/>
+    </Tool>
+    <Tool label="Put away" disabled={@has_none} on.click={hands.put_away()}>
+      <Icon name={icons.archive}/>
+    </Tool>
+    <Tool label="Undo" disabled={not game.history.can_undo()} on.click={game.step_back()}>
+      <Icon name={icons.undo_2}/>
+    </Tool>
+    <Tool label="Redo" disabled={not game.history.can_redo()} on.click={game.step_forward()}>
+      <Icon name={icons.redo_2}/>
+    </Tool>
+  </div>
+}
+
+view Tool(label: Str, children: view(), ...button) {
+  <button class="ghost icon" aria-label={label} data-tip={label} ...>children()</button>
+}

@@ -1,0 +1,109 @@
+import test_tabs { BrowserTab, css, open_tab }
+import ./player { bench, drag, line_at }
+
+with test_tabs
+
+const laid_out = "250,180 750,180"
+
+fn with_panel_out() -> BrowserTab {
+  tab = open_tab("/")
+  tab.click("Panel 1")
+  tab
+}
+
+fn board(tab: BrowserTab) -> Text { line_at(tab, ".board") }
+
+test "a panel stays in the rack until it's clicked, and a second click leaves it where it is" {
+  tab = open_tab("/")
+  expect tab.count(css(".panel")) == 0 and tab.is_disabled("Turn left")
+  tab.click("Panel 1")
+  expect board(tab) == laid_out
+  tab.click("Turn right")
+  tab.click("Panel 1")
+  expect board(tab) == "251,158 749,202"
+  expect tab.name_of(css(".panel")) == "Panel 1: 5.0 m across, 1.8 m down, turned 5°"
+  tab.click("Turn left")
+  expect board(tab) == laid_out
+  tab.click("Put away")
+  expect tab.count(css(".panel")) == 0 and tab.is_disabled("Put away")
+}
+
+test "a panel slides by its body, without jumping to the pointer, and turns by either end" {
+  tab = with_panel_out()
+  drag(tab, (400.0, 180.0), (200.0, 350.0))
+  expect board(tab) == "50,350 550,350"
+  drag(tab, (50.0, 350.0), (300.0, 50.0))
+  expect board(tab) == "300,100 300,600"
+  drag(tab, (300.0, 600.0), (500.0, 550.0))
+  expect board(tab) == "123,173 477,527"
+}
+
+test "a panel can be dragged out of the rack, and off the floor to put it back" {
+  tab = open_tab("/")
+  tab.hover("Panel 1")
+  tab.pointer_down()
+  tab.point_at(bench, 600.0, 600.0)
+  tab.pointer_up()
+  expect board(tab) == "350,600 850,600"
+  drag(tab, (600.0, 600.0), (600.0, 780.0))
+  expect tab.count(css(".panel")) == 0
+}
+
+test "a panel that's dragged out and straight back stays in the rack" {
+  tab = open_tab("/")
+  tab.hover("Panel 1")
+  tab.pointer_down()
+  tab.point_at(bench, 600.0, 600.0)
+  tab.hover("Panel 1")
+  tab.pointer_up()
+  expect tab.count(css(".panel")) == 0 and tab.is_disabled("Undo")
+}
+
+test "a whole drag is one step to undo, and a mere press is none" {
+  tab = with_panel_out()
+  drag(tab, (400.0, 180.0), (400.0, 600.0))
+  drag(tab, (400.0, 600.0), (402.0, 606.0))
+  tab.click("Undo")
+  expect board(tab) == laid_out
+  tab.click("Redo")
+  expect board(tab) == "250,600 750,600" and tab.is_disabled("Redo")
+}
+
+test "a drag that's interrupted leaves the panel where it was" {
+  tab = with_panel_out()
+  tab.finger_down(bench, 400.0, 180.0)
+  tab.finger_move(bench, 400.0, 600.0)
+  expect board(tab) == "250,600 750,600"
+  tab.cancel_touch()
+  expect board(tab) == laid_out
+}
+
+test "a second finger doesn't take a panel from the first" {
+  tab = with_panel_out()
+  tab.finger_down(bench, 400.0, 180.0)
+  tab.finger_down(bench, 750.0, 180.0, finger: 2)
+  tab.finger_move(bench, 750.0, 500.0, finger: 2)
+  tab.finger_up(finger: 2)
+  expect board(tab) == laid_out
+  tab.finger_move(bench, 400.0, 80.0)
+  tab.finger_up()
+  expect board(tab) == "250,80 750,80"
+}
+
+test "the bench outlasts a reload, and Undo can't take back another tab's move" {
+  tab = with_panel_out()
+  other = open_tab("/")
+  other.click("Panel 1")
+  other.click("Turn right")
+  expect board(tab) == "251,158 749,202" and tab.is_disabled("Undo")
+  tab.reload()
+  expect board(tab) == "251,158 749,202"
+}
+
+test "the bench still works when nothing can be saved" {
+  tab = open_tab("/")
+  tab.set_storage_full(true)
+  tab.click("Panel 1")
+  tab.click("Turn right")
+  expect board(tab) == "251,158 749,202"
+}

@@ -1,0 +1,18 @@
+// Steps that the page tests share.
+import test_tabs { BrowserTab, css }
+
+pub const bench = css("#bench")
+
+// Drags from one place on the workbench to another, in centimeters.
+pub fn drag(tab: BrowserTab, from: (F64, F64), to: (F64, F64)) {
+  tab.point_at(bench, from.0, from.1)
+  tab.pointer_down()
+  tab.point_at(bench, to.0, to.1)
+  tab.pointer_up()
+}
+
+// The ends of each line that matches, as "x1,y1 x2,y2".
+pub fn line_at(tab: BrowserTab, selector: Str) -> Text {
+  ends = ["x1", "y1", "x2", "y2"].map(name => tab.attribute(css(selector), name) else "?")
+  "{ends[0]},{ends[1]} {ends[2]},{ends[3]}"
+}

@@ -1,0 +1,48 @@
+// How a panel follows the pointer that holds it. Places are in the floor's centimeters, and may be
+// off the floor.
+import ./geometry { floor_depth, floor_width }
+import ./panel { Panel }
+
+pub type Handle = middle | end | rack
+
+// A press that wanders less than this is a click.
+const slack = 8.0
+
+// A panel that's carried further than this past the floor's edge goes back in the rack.
+const edge_margin = 50.0
+
+// `panel` is as it stood when it was taken hold of, at `from`.
+pub data Grip {
+  index: Int,
+  panel: Panel,
+  handle: Handle,
+  from: (F64, F64),
+  to: (F64, F64),
+  has_moved: Bool = false,
+}
+
+pub fn Grip.follow(edit self, to: (F64, F64)) {
+  @to = to
+  if (to.0 - @from.0).hypot(to.1 - @from.1) > slack { @has_moved = true }
+}
+
+pub fn Grip.held_panel(self) -> Panel {
+  match @handle {
+    :middle => @panel.slid(whole(@to.0 - @from.0), whole(@to.1 - @from.1))
+    :end => @panel.turned(whole(@bearing(@to) - @bearing(@from)))
+    :rack => Panel.near(@panel.length, whole(@to.0), whole(@to.1), @panel.angle)
+  }
+}
+
+// What letting go would leave on the floor.
+pub fn Grip.outcome(self) -> Panel? {
+  is_over_floor = -edge_margin <= @to.0 <= F64(floor_width) + edge_margin
+    and -edge_margin <= @to.1 <= F64(floor_depth) + edge_margin
+  if is_over_floor or @handle == :end { @held_panel() } else { none }
+}
+
+fn Grip.bearing(self, place: (F64, F64)) -> F64 {
+  (place.1 - F64(@panel.y)).atan2(place.0 - F64(@panel.x)).to_degrees()
+}
+
+fn whole(number: F64) -> Int { number.round().to_int_clamped(-100_000, 100_000) }
