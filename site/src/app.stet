@@ -1,10 +1,22 @@
 import widgets/tooltips
 import ./bench { Bench }
+import ./dark_room { DarkRoom }
+import ./listening
+import ./speaker { Speaker, WebAudio }
+import ./stations { Stations }
+
+with Speaker = WebAudio {}
 
 view Page() {
   <main class="game dark">
     <header><h1>"A Room From Its Echoes"</h1></header>
-    <div class="sides"><Bench/></div>
+    if listening.is_soundless {
+      <p class="alert warning" role="alert">
+        "This browser won't make a sound. You can still play by the echo strip."
+      </p>
+    }
+    <div class="sides"><DarkRoom/><Bench/></div>
+    <Stations/>
     <tooltips.Tooltips/>
   </main>
 }

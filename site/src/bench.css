@@ -19,6 +19,13 @@ circle.reach { fill: transparent }
 .knob { fill: #21160a; stroke: var(--wood); stroke-width: 5 }
 .chosen .knob, .end:hover .knob { stroke: #fff3df }
 
+.path { stroke: var(--yours); stroke-opacity: 0.6; stroke-width: 3; stroke-dasharray: 2 10; stroke-linecap: round }
+.flash { fill: #ffe2b8; opacity: 0; animation: flash 0.4s ease-out }
+
+@keyframes flash {
+  from { opacity: 0.8; transform: scale(0.4) }
+}
+
 .rack { display: flex; flex-wrap: wrap; gap: 4px }
 
 .rack button {

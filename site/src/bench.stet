@@ -3,6 +3,11 @@ import icons { Icon }
 import ./floor { Grid, WallLine, meters }
 import ./game
 import ./hands
+import ./listening
+import ./rules/attempt { standing }
+import ./rules/echoes { reflections }
+import ./rules/synth
+import ./spots { Spots }
 import ./rules/panel { Panel, turn_step }
 
 pub view Bench() {
@@ -22,6 +27,7 @@ pub view Bench() {
         aria-label="The workbench"
       >
         <Grid/>
+        <Paths/>
         for index, slot in hands.layout key index {
           // A panel that's being carried off the floor is still drawn, so that it keeps the
           // pointer.
@@ -34,6 +40,7 @@ pub view Bench() {
             <LoosePanel index={index} shown={shown} is_leaving={slot is none}/>
           }
         }
+        <Spots source={:yours}/>
       </svg>
     </div>
     <div class="tools">
@@ -41,6 +48,24 @@ pub view Bench() {
       <PanelTools/>
     </div>
   </section>
+}
+
+// The path of each echo in the player's room, from where they stand. It flashes as it's heard.
+view Paths() {
+  live walls = standing(hands.layout).map(panel => panel.wall())
+  live place = game.hidden.place_of(listening.spot)
+
+  <g class="paths" transform="translate({@place.x} {@place.y})">
+    for found in reflections(@walls, @place) key found.wall {
+      (x, y) = @walls[found.wall].reach(@place)
+      <line class="path" x2={x.round()} y2={y.round()}/>
+      if listening.click_in(:yours) is some(click) {
+        <g key={click.id} transform="translate({x} {y})">
+          <circle class="flash" r="46" style.animation-delay="{synth.delay(found.echo.distance)}s"/>
+        </g>
+      }
+    }
+  </g>
 }
 
 view LoosePanel(index: Int, shown: Panel, is_leaving: Bool) {

@@ -2,6 +2,7 @@
 import page
 import ./floor
 import ./game
+import ./listening
 import ./rules/attempt { Layout }
 import ./rules/grip { Grip, Handle }
 import ./rules/panel { Panel }
@@ -37,7 +38,7 @@ pub fn choose(index: Int) { @chosen = index }
 pub fn take_out(index: Int) {
   drop_grip()
   choose(index)
-  game.set_panel(index, laid_out(index))
+  set_down(index, laid_out(index))
 }
 
 // The browser also sends a click at the end of a drag.
@@ -53,7 +54,13 @@ pub fn put_away() { set_chosen(none) }
 
 fn set_chosen(placed: Panel?) {
   drop_grip()
-  if @chosen is some(index) { game.set_panel(index, placed) }
+  if @chosen is some(index) { set_down(index, placed) }
+}
+
+fn set_down(index: Int, placed: Panel?) {
+  was_lit = game.current.is_lit
+  game.set_panel(index, placed)
+  listening.answer_move(game.current.is_lit and not was_lit)
 }
 
 pub fn grab(index: Int, handle: Handle, event: PointerEvent) {
@@ -76,7 +83,7 @@ pub fn drag(event: PointerEvent) {
 
 pub fn let_go(event: PointerEvent) {
   if event.id != @holding_pointer { return }
-  if @held.take() is some(held) and held.has_moved { game.set_panel(held.index, held.outcome()) }
+  if @held.take() is some(held) and held.has_moved { set_down(held.index, held.outcome()) }
 }
 
 pub fn interrupt(event: PointerEvent) {

@@ -1,5 +1,7 @@
 // Steps that the page tests share.
 import test_tabs { BrowserTab, css }
+import ./rules/synth { Sound }
+import ./speaker { Speaker }
 
 pub const bench = css("#bench")
 
@@ -15,4 +17,12 @@ pub fn drag(tab: BrowserTab, from: (F64, F64), to: (F64, F64)) {
 pub fn line_at(tab: BrowserTab, selector: Str) -> Text {
   ends = ["x1", "y1", "x2", "y2"].map(name => tab.attribute(css(selector), name) else "?")
   "{ends[0]},{ends[1]} {ends[2]},{ends[3]}"
+}
+
+// Stands in for the browser's sound, so that a test can read back what was played.
+pub data FakeSpeaker { works: Bool = true }
+
+pub FakeSpeaker is Speaker {
+  fn play(self, _sound: Sound) -> Bool { @works }
+  fn hush(self) {}
 }

@@ -1,0 +1,35 @@
+// The hidden room. Its walls aren't on the page at all until it's been matched.
+import ./floor { Grid }
+import ./listening
+import ./spots { Spots }
+
+pub view DarkRoom() {
+  <section class="side hidden-room" aria-label="The dark room">
+    <div class="frame">
+      <h2>"The dark room"</h2>
+      <svg
+        id="dark-room"
+        class="floor"
+        viewBox={floor.view_box}
+        role="group"
+        aria-label="Its floor"
+      >
+        <Grid/>
+        <Spots source={:hidden}/>
+      </svg>
+    </div>
+    <div class="tools">
+      <div class="switches">
+        <label>
+          <input
+            type="checkbox"
+            role="switch"
+            checked={listening.repeats}
+            on.change={listening.set_repeats(checked)}
+          />
+          "Repeat"
+        </label>
+      </div>
+    </div>
+  </section>
+}

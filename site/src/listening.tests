@@ -1,0 +1,83 @@
+import test_tabs { css, open_tab, role, wait }
+import ./player { FakeSpeaker, bench, drag }
+import ./rules/ears { clicks_in }
+import ./speaker { Speaker }
+
+with test_tabs
+
+// The echoes of each sound so far, as their delays in milliseconds and how far right they were.
+fn played() -> List<List<(Int, Int)>> {
+  Speaker.play.calls.map(
+    call => clicks_in(call.args.sound)[1..].map(it => (it.ms, it.percent_right))
+  )
+}
+
+// The first room's wall is 4.2 m to the right of A, 3.4 m from B and 1.8 m from C.
+const from_a = (979, 99)
+const from_b = (793, 99)
+const from_c = (419, 99)
+
+test "each spot in the dark room has its own echo" with Speaker = FakeSpeaker {} {
+  tab = open_tab("/")
+  expect played() == []
+  tab.click("Spot A in the dark room")
+  tab.click("Dark room from B")
+  tab.press_in("Spot C in the dark room", "enter")
+  wait(10s)
+  expect played() == [[from_a], [from_b], [from_c]]
+}
+
+test "a panel that's set down is heard from where the player stands" with Speaker = FakeSpeaker {} {
+  tab = open_tab("/")
+  tab.click("Your room from B")
+  tab.click("Panel 1")
+  expect played() == [[], [(653, 50)]]
+  expect tab.attribute(css(".paths"), "transform") == "translate(420 460)"
+  expect tab.attribute(css(".path"), "y2") == "-280"
+}
+
+test "Both plays the dark room, and then yours once its echoes are over"
+    with Speaker = FakeSpeaker {} {
+  tab = open_tab("/")
+  tab.click("Both from A")
+  wait(1400ms)
+  expect played() == [[from_a]] and tab.count(css("#dark-room .ring")) == 1
+  wait(200ms)
+  expect played() == [[from_a], []] and tab.count(css("#bench .ring")) == 1
+  wait(10s)
+  expect played().size == 2 and tab.count(css(".ring")) == 0
+}
+
+test "a new click calls off the rest of a comparison" with Speaker = FakeSpeaker {} {
+  tab = open_tab("/")
+  tab.click("Both from A")
+  tab.click("Dark room from C")
+  wait(10s)
+  expect played() == [[from_a], [from_c]]
+}
+
+test "Repeat goes on through a move until it's switched off" with Speaker = FakeSpeaker {} {
+  tab = open_tab("/")
+  tab.click("Repeat")
+  tab.click("Panel 1")
+  wait(5s)
+  tab.click("Repeat")
+  wait(20s)
+  expect played() == [[from_a], [(186, 50)], [from_a], [(186, 50)]]
+}
+
+test "the player is told if there's no sound" with Speaker = FakeSpeaker { works: false } {
+  tab = open_tab("/")
+  expect tab.count(role(:alert)) == 0
+  tab.click("Dark room from A")
+  expect tab.has_text(role(:alert), "won't make a sound")
+}
+
+test "a real browser takes the sound" {
+  tab = open_tab("/")
+  tab.click("Panel 1")
+  drag(tab, (400.0, 180.0), (400.0, 600.0))
+  tab.click("Both from A")
+  wait(5s)
+  expect tab.count(role(:alert)) == 0
+}

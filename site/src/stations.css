@@ -1,0 +1,38 @@
+.stations { display: grid; grid-template-columns: repeat(3, minmax(0, 1fr)); gap: 12px }
+
+.station {
+  display: grid;
+  gap: 8px;
+  align-content: start;
+  padding: 10px 12px 12px;
+  border: 1px solid var(--edge);
+  border-radius: 14px;
+  background: var(--surface);
+}
+
+.station.current { border-color: #5b6982 }
+.heading { display: flex; gap: 10px; align-items: center }
+
+h3 {
+  display: grid;
+  flex: none;
+  place-content: center;
+  width: 24px;
+  height: 24px;
+  margin: 0;
+  border: 1.5px solid var(--faint);
+  border-radius: 50%;
+  font: 700 0.8rem/1 var(--font-sans);
+}
+
+.current h3 { border-color: var(--ink); background: var(--ink); color: var(--night) }
+
+.buttons { display: flex; flex-wrap: wrap; gap: 6px }
+.buttons button { flex: auto; padding-inline: 6px }
+.from-hidden { --tint: var(--hidden); color: var(--tint) }
+.from-yours { --tint: var(--yours); color: var(--tint) }
+.buttons .sounding { background: var(--tint); color: var(--night) }
+
+@media (max-width: 760px) {
+  .stations { grid-template-columns: minmax(0, 1fr) }
+}
