@@ -15,7 +15,7 @@
   --font-heading: "Iowan Old Style", "Palatino Linotype", Palatino, Georgia, serif;
 }
 
-body { background: var(--night); color: var(--ink) }
+html, body { background: var(--night); color: var(--ink) }
 
 /* The floors are as large as they can be while everything still fits in the window. */
 .game {

@@ -24,6 +24,15 @@ pub view DarkRoom() {
           <input
             type="checkbox"
             role="switch"
+            checked={listening.shows_strip}
+            on.change={listening.set_strip(checked)}
+          />
+          "Echo strip"
+        </label>
+        <label>
+          <input
+            type="checkbox"
+            role="switch"
             checked={listening.repeats}
             on.change={listening.set_repeats(checked)}
           />

@@ -44,6 +44,12 @@ pub fn set_panel(index: Int, placed: Panel?) {
   arrange(layout)
 }
 
+pub fn note_help() {
+  var changed = copy @current
+  changed.note_help()
+  save(changed)
+}
+
 pub fn step_back() {
   var layout = copy @current.layout
   if @history.undo(edit layout) { arrange(layout) }

@@ -1,7 +1,8 @@
 // Where the player stands, and the click that's sounding.
+import storage
 import ./game
 import ./hands
-import ./rules/attempt { standing }
+import ./rules/attempt { Layout, standing }
 import ./rules/pairing { Comparison }
 import ./rules/room { Spot }
 import ./rules/synth { Sound }
@@ -23,9 +24,34 @@ pub var is_soundless = false
 
 var click_count = 0
 
+// The spots that the dark room has been heard from, and the bench as it was last heard from each.
+var heard = Set<Spot>()
+var heard_layouts = Map<Spot, Layout>()
+
+live strip_choice = storage.slot("strip", true)
+pub live shows_strip = @strip_choice.value
+
 pub live comparisons = Spot.all.map(from => game.hidden.compare(standing(hands.layout), from))
 
 pub fn comparison_at(from: Spot) -> Comparison { @comparisons[Int(from)] }
+
+pub fn has_heard(from: Spot) -> Bool { @heard.has(from) or game.current.is_lit }
+
+// Without the strip, a spot's pairs are counted only once both rooms have been heard from it as
+// they stand. Otherwise a player could find a wall just by watching the count.
+pub fn can_count_pairs(from: Spot) -> Bool {
+  has_heard(from)
+    and (@shows_strip or game.current.is_lit or @heard_layouts.get(from) == hands.layout)
+}
+
+pub fn set_strip(is_on: Bool) { @strip_choice.set(is_on) }
+
+// A room isn't matched by ear if its ticks have been on show.
+task note_ticks_seen {
+  run while @shows_strip and not @heard.is_empty() and not game.current.had_help
+
+  game.note_help()
+}
 
 pub fn click_in(source: Source) -> Click? {
   if @sounding is some(click) and click.source == source { click } else { none }
@@ -51,7 +77,17 @@ fn click_once(from: Spot, source: Source) {
   reach = ((compared.hidden + compared.built).map(echo => Int(echo.distance)).max() else 0) + rest
   @click_count += 1
   @sounding = Click { id: @click_count, spot: from, source, reach }
-  play(synth.click_and_echoes(if source == :hidden { compared.hidden } else { compared.built }))
+  match source {
+    :hidden => {
+      play(synth.click_and_echoes(compared.hidden))
+      @heard.add(from)
+    }
+    :yours => {
+      play(synth.click_and_echoes(compared.built))
+      @heard_layouts[from] = hands.layout
+    }
+  }
+
   await sleep(Duration.from_ms((synth.delay(reach) * 1000.0).to_int_clamped(0, 10_000)))
 }
 

@@ -1,5 +1,5 @@
 // Steps that the page tests share.
-import test_tabs { BrowserTab, css }
+import test_tabs { BrowserTab, css, open_tab }
 import ./rules/synth { Sound }
 import ./speaker { Speaker }
 
@@ -25,4 +25,13 @@ pub data FakeSpeaker { works: Bool = true }
 pub FakeSpeaker is Speaker {
   fn play(self, _sound: Sound) -> Bool { @works }
   fn hush(self) {}
+}
+
+// Opens the first room with its panel upright, 1.4 m short of the hidden wall.
+pub fn open_with_upright_panel() -> BrowserTab {
+  tab = open_tab("/")
+  tab.click("Panel 1")
+  drag(tab, (750.0, 180.0), (500.0, 600.0))
+  drag(tab, (500.0, 100.0), (620.0, 200.0))
+  tab
 }

@@ -27,6 +27,10 @@ h3 {
 
 .current h3 { border-color: var(--ink); background: var(--ink); color: var(--night) }
 
+.tally { display: flex; gap: 6px; align-items: center; margin: 0; color: var(--faint); font-size: 0.875rem }
+.tally.counted { color: var(--ink) }
+.tally.matched { color: var(--paired) }
+
 .buttons { display: flex; flex-wrap: wrap; gap: 6px }
 .buttons button { flex: auto; padding-inline: 6px }
 .from-hidden { --tint: var(--hidden); color: var(--tint) }

@@ -1,7 +1,9 @@
-// A card for each spot, with the buttons that click from it.
+// A card for each spot, with how the rooms compare there and the buttons that click from it.
 import icons { Icon }
 import ./listening { Source }
+import ./rules/pairing { Comparison }
 import ./rules/room { Spot }
+import ./strip { Strip }
 
 pub view Stations() {
   <div class="stations">
@@ -18,7 +20,9 @@ view Station(spot: Spot) {
   >
     <div class="heading">
       <h3>{spot.letter}</h3>
+      <Tally spot={spot}/>
     </div>
+    if listening.shows_strip { <Strip spot={spot}/> }
     <div class="buttons">
       <ListenButton spot={spot} source={:hidden} label="Dark room"/>
       <ListenButton spot={spot} source={:yours} label="Your room"/>
@@ -31,6 +35,26 @@ view Station(spot: Spot) {
       </button>
     </div>
   </section>
+}
+
+view Tally(spot: Spot) {
+  live compared = listening.comparison_at(spot)
+
+  if not listening.has_heard(spot) {
+    <p class="tally">"Not heard yet"</p>
+  } else if not listening.can_count_pairs(spot) {
+    <p class="tally">"Listen to your room to compare"</p>
+  } else if @compared.is_match() {
+    <p class="tally matched"><Icon name={icons.check}/>"Sounds the same"</p>
+  } else {
+    <p class="tally counted">{count_pairs(@compared)}</p>
+  }
+}
+
+fn count_pairs(compared: Comparison) -> Text {
+  pairs = "{compared.paired()} of {compared.hidden.size.with_noun("echo", "echoes")} paired"
+  if compared.strays() == 0 { return pairs }
+  "{pairs} · {compared.strays().with_noun("stray", "strays")}"
 }
 
 view ListenButton(spot: Spot, source: Source, label: Str) {

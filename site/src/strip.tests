@@ -1,0 +1,67 @@
+import test_tabs { BrowserTab, css, open_tab }
+import ./player { bench, drag, open_with_upright_panel }
+import ./rules/catalog
+import ./rules/geometry { floor_depth, floor_width }
+
+fn tallies(tab: BrowserTab) -> List<Text> { tab.texts(css(".tally")) }
+
+fn tick(tab: BrowserTab, selector: Str) -> (Text, Text) {
+  (tab.attribute(css(selector), "transform") else "", tab.name_of(css(selector)))
+}
+
+test "the dark room's ticks show only for spots that it's been heard from" with test_tabs {
+  tab = open_tab("/")
+  tab.click("Your room from B")
+  expect tab.count(css(".tick")) == 0
+  tab.click("Dark room from B")
+  expect tick(tab, ".tick") == ("translate(340 90)", "Dark room: 3.4 m, 90° to the right")
+  expect tab.count(css("#station-b .tick")) == 1
+  expect tallies(tab) == ["Not heard yet", "0 of 1 echo paired", "Not heard yet"]
+}
+
+test "the player's ticks show each echo from each spot" with test_tabs {
+  tab = open_tab("/")
+  tab.click("Panel 1")
+  expect tick(tab, "#station-a .tick")
+    == ("translate(80 0)", "Your room: 0.8 m, straight ahead or behind")
+  expect tick(tab, "#station-b .tick").0 == "translate(280 0)"
+
+  // Turned 5° anticlockwise, it's 140 cos 5° + 80 sin 5° from C.
+  tab.click("Turn left")
+  expect tick(tab, "#station-c .tick") == ("translate(146 -5)", "Your room: 1.5 m, 5° to the left")
+}
+
+test "ticks pair up during a drag, and strays are counted" with test_tabs {
+  tab = open_with_upright_panel()
+  tab.click("Dark room from A")
+  expect tallies(tab)[0] == "0 of 1 echo paired · 1 stray" and tab.count(css(".paired")) == 0
+  tab.point_at(bench, 620.0, 200.0)
+  tab.pointer_down()
+  tab.point_at(bench, 730.0, 200.0)
+  expect tallies(tab) == ["Sounds the same", "Not heard yet", "Not heard yet"]
+  expect tab.count(css(".paired")) == 2
+}
+
+test "without the strip there are no ticks, and a count has to be listened for" with test_tabs {
+  tab = open_with_upright_panel()
+  tab.click("Echo strip")
+  tab.click("Dark room from B")
+  tab.click("Dark room from A")
+  expect tab.count(css(".tick")) == 0
+  expect tallies(tab)[..2] == ["0 of 1 echo paired · 1 stray", "Listen to your room to compare"]
+  tab.click("Your room from B")
+  drag(tab, (620.0, 200.0), (640.0, 200.0))
+  expect tallies(tab)[..2] == ["Listen to your room to compare", "0 of 1 echo paired · 1 stray"]
+  tab.reload()
+  expect not tab.is_checked("Echo strip")
+}
+
+test "every echo fits on the strip" {
+  set_time_limit(120s)
+  for number in 1..=catalog.last_number {
+    for spot in catalog.room(number).spots {
+      (across, down) = (max(spot.x, floor_width - spot.x), max(spot.y, floor_depth - spot.y))
+      expect across * across + down * down <= longest * longest
+    }
+  }
+}
