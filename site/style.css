@@ -48,6 +48,16 @@ h1 { margin: 0; font-size: 1.5rem; font-weight: 500; letter-spacing: 0 }
   pointer-events: none;
 }
 
+.caption {
+  position: absolute;
+  inset: auto 16px 14px;
+  margin: 0;
+  color: color-mix(in srgb, var(--tint) 55%, var(--ink));
+  font: italic 1rem/1.3 var(--font-heading);
+  text-align: center;
+  pointer-events: none;
+}
+
 .floor { display: block; width: 100%; user-select: none; -webkit-user-select: none }
 .floor text { text-anchor: middle; dominant-baseline: central; font-weight: 700 }
 .grid line { stroke: var(--tint); stroke-opacity: 0.09; stroke-width: 1.5 }

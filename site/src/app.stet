@@ -1,6 +1,7 @@
 import widgets/tooltips
 import ./bench { Bench }
 import ./dark_room { DarkRoom }
+import ./headline { Headline }
 import ./listening
 import ./speaker { Speaker, WebAudio }
 import ./stations { Stations }
@@ -10,6 +11,7 @@ with Speaker = WebAudio {}
 view Page() {
   <main class="game dark">
     <header><h1>"A Room From Its Echoes"</h1></header>
+    <Headline/>
     if listening.is_soundless {
       <p class="alert warning" role="alert">
         "This browser won't make a sound. You can still play by the echo strip."

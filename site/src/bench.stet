@@ -42,6 +42,11 @@ pub view Bench() {
         }
         <Spots source={:yours}/>
       </svg>
+      if standing(hands.layout).is_empty() {
+        <p class="caption">"Take a panel from the rack below, and build what you hear."</p>
+      } else if game.number == 1 and not game.current.is_lit {
+        <p class="caption">"Drag the panel to slide it, or drag one of its ends to turn it."</p>
+      }
     </div>
     <div class="tools">
       <Rack/>

@@ -1,6 +1,9 @@
 // The hidden room. Its walls aren't on the page at all until it's been matched.
 import ./floor { Grid }
+import ./game
 import ./listening
+import ./lit_room { LitRoom }
+import ./rules/room { Spot }
 import ./spots { Spots }
 
 pub view DarkRoom() {
@@ -15,8 +18,14 @@ pub view DarkRoom() {
         aria-label="Its floor"
       >
         <Grid/>
+        if game.current.is_lit { <LitRoom/> }
         <Spots source={:hidden}/>
       </svg>
+      if not Spot.all.any(spot => listening.has_heard(spot)) {
+        <p class="caption">
+          "There are walls here that you can't see. Put on headphones, and click a spot."
+        </p>
+      }
     </div>
     <div class="tools">
       <div class="switches">

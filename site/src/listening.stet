@@ -48,7 +48,10 @@ pub fn set_strip(is_on: Bool) { @strip_choice.set(is_on) }
 
 // A room isn't matched by ear if its ticks have been on show.
 task note_ticks_seen {
-  run while @shows_strip and not @heard.is_empty() and not game.current.had_help
+  run while @shows_strip
+    and not @heard.is_empty()
+    and not game.current.is_lit
+    and not game.current.had_help
 
   game.note_help()
 }

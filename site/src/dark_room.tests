@@ -1,0 +1,60 @@
+import test_tabs { BrowserTab, css, wait }
+import ./player { FakeSpeaker, bench, drag, line_at, open_with_upright_panel }
+import ./rules/synth
+import ./speaker { Speaker }
+
+with test_tabs
+
+fn is_dark(tab: BrowserTab) -> Bool { tab.count(css(".lit, .hidden-wall")) == 0 }
+
+fn headline(tab: BrowserTab) -> Text { tab.texts(css(".headline p")).join("") }
+
+test "a match lights the room, and lays the player's panels over it" with Speaker = FakeSpeaker {} {
+  tab = open_with_upright_panel()
+  tab.click("Dark room from A")
+  drag(tab, (620.0, 200.0), (720.0, 200.0))
+  expect is_dark(tab)
+  drag(tab, (720.0, 200.0), (730.0, 250.0))
+  expect line_at(tab, ".hidden-wall") == "760,100 760,600"
+  expect line_at(tab, ".overlay") == "730,150 730,650"
+  expect tab.count(css(".ray")) == 3
+  expect headline(tab) == "A match! The dashes show where your panels stand."
+  expect tab.texts(css(".tally")) == List.filled(3, "Sounds the same")
+  wait(5s)
+  expect Speaker.play.calls.last()?.args.sound == synth.chime()
+}
+
+test "sweeping a panel past the right place doesn't light the room" {
+  tab = open_with_upright_panel()
+  tab.point_at(bench, 620.0, 200.0)
+  tab.pointer_down()
+  tab.point_at(bench, 760.0, 200.0)
+  expect is_dark(tab)
+  tab.point_at(bench, 900.0, 200.0)
+  tab.pointer_up()
+  expect is_dark(tab)
+}
+
+test "a lit room stays lit, and says if the match has been spoiled" {
+  tab = open_with_upright_panel()
+  drag(tab, (620.0, 200.0), (760.0, 200.0))
+  tab.click("Put away")
+  tab.reload()
+  expect not is_dark(tab)
+  expect headline(tab) == "Your room no longer matches. Is there another shape that would?"
+}
+
+test "a match is by ear only if the dark room's ticks were never on show" {
+  has_peeked = each(false, true)
+  tab = open_with_upright_panel()
+  tab.click("Echo strip")
+  tab.click("Dark room from A")
+  if has_peeked {
+    tab.click("Echo strip")
+    tab.click("Echo strip")
+  }
+
+  drag(tab, (620.0, 200.0), (760.0, 200.0))
+  tab.click("Echo strip")
+  expect headline(tab).starts_with("A match, by ear alone!") == not has_peeked
+}

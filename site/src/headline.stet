@@ -1,0 +1,23 @@
+// The room's name, with its advice while it's dark and the result once it's lit.
+import ./game
+import ./rules/attempt { standing }
+
+pub view Headline() {
+  live is_matching = game.hidden.accepts(standing(game.current.layout))
+
+  <div class="headline" class.won={game.current.is_lit}>
+    <h2>"{game.number}. {game.hidden.title}"</h2>
+    <p role="status">
+      if not game.current.is_lit {
+        {game.hidden.note}
+      } else if not @is_matching {
+        "Your room no longer matches. Is there another shape that would?"
+      } else {
+        <strong>
+          if game.current.had_help { "A match!" } else { "A match, by ear alone!" }
+        </strong>
+        " The dashes show where your panels stand."
+      }
+    </p>
+  </div>
+}
