@@ -28,6 +28,7 @@ html, body { background: var(--night); color: var(--ink) }
   background: none;
 }
 
+.game > header { display: flex; flex-wrap: wrap; gap: 10px; align-items: center }
 h1 { margin: 0; font-size: 1.5rem; font-weight: 500; letter-spacing: 0 }
 
 .sides { display: grid; grid-template-columns: repeat(2, minmax(0, 1fr)); gap: 16px }

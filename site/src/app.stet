@@ -1,8 +1,10 @@
+import widgets/dialog
 import widgets/tooltips
 import ./bench { Bench }
 import ./dark_room { DarkRoom }
 import ./headline { Headline }
 import ./listening
+import ./room_picker { RoomPicker }
 import ./speaker { Speaker, WebAudio }
 import ./stations { Stations }
 
@@ -10,7 +12,7 @@ with Speaker = WebAudio {}
 
 view Page() {
   <main class="game dark">
-    <header><h1>"A Room From Its Echoes"</h1></header>
+    <header><h1>"A Room From Its Echoes"</h1><RoomPicker/></header>
     <Headline/>
     if listening.is_soundless {
       <p class="alert warning" role="alert">
@@ -19,6 +21,7 @@ view Page() {
     }
     <div class="sides"><DarkRoom/><Bench/></div>
     <Stations/>
+    <dialog.ConfirmDialog/>
     <tooltips.Tooltips/>
   </main>
 }

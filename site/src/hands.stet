@@ -93,6 +93,11 @@ pub fn interrupt(event: PointerEvent) {
 // Calls off a drag, which leaves the panel where it was.
 pub fn drop_grip() { @held = none }
 
+pub fn clear() {
+  drop_grip()
+  @chosen = none
+}
+
 fn place_of(event: PointerEvent) -> (F64, F64)? {
   bench = try page.rect("#bench")
   floor.place_at(

@@ -1,5 +1,7 @@
 // The room's name, with its advice while it's dark and the result once it's lit.
+import icons { Icon }
 import ./game
+import ./room_picker
 import ./rules/attempt { standing }
 
 pub view Headline() {
@@ -19,5 +21,11 @@ pub view Headline() {
         " The dashes show where your panels stand."
       }
     </p>
+    <button class="ghost small" on.click={room_picker.ask_to_start_over()}>"Start over"</button>
+    if game.current.is_lit {
+      <button class="primary" on.click={room_picker.enter_next()}>
+        "Next room"<Icon name={icons.arrow_right}/>
+      </button>
+    }
   </div>
 }

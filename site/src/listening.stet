@@ -101,7 +101,14 @@ pub fn set_repeats(is_on: Bool) {
   if is_on and not listen.running { listen(@spot, [:hidden, :yours]) }
 }
 
-pub fn fall_silent() {
+pub fn forget() {
+  fall_silent()
+  @spot = :a
+  @heard.clear()
+  @heard_layouts.clear()
+}
+
+fn fall_silent() {
   listen.stop()
   Speaker.hush()
   @sounding = none

@@ -1,0 +1,83 @@
+import test_tabs { BrowserTab, css, open_blank_tab, open_tab, wait }
+import ./player { FakeSpeaker, drag, line_at, open_with_upright_panel }
+import ./speaker { Speaker }
+
+with test_tabs
+
+fn title(tab: BrowserTab) -> Text { tab.texts(css(".headline h2")).join("") }
+
+fn open_matched() -> BrowserTab {
+  tab = open_with_upright_panel()
+  tab.click("Dark room from A")
+  drag(tab, (620.0, 200.0), (760.0, 200.0))
+  tab
+}
+
+test "a match leads on to the next room, which is dark and unheard" {
+  tab = open_matched()
+  tab.click("Next room")
+  expect title(tab) == "2. The corner" and tab.address() == "/?room=2"
+  expect tab.count(css(".lit, .tick, .panel")) == 0 and not tab.is_visible("Next room")
+  expect tab.is_visible("Room 1, matched") and tab.is_disabled("Undo")
+  tab.visit("/")
+  expect title(tab) == "2. The corner"
+}
+
+test "each room keeps its own bench" {
+  tab = open_tab("/?room=6")
+  expect tab.texts(css(".rack button")) == ["1 · 6 m", "2 · 6 m", "3 · 5 m", "4 · 2 m"]
+  tab.click("Panel 4")
+  tab.click("Room 1")
+  expect tab.count(css(".panel")) == 0 and tab.is_disabled("Put away")
+  tab.click("Room 6")
+  expect line_at(tab, ".board") == "400,90 600,90"
+}
+
+test "leaving a room stops its sound" with Speaker = FakeSpeaker {} {
+  tab = open_tab("/")
+  tab.click("Repeat")
+  tab.click("Room 2")
+  wait(10s)
+  expect Speaker.play.calls.size == 1 and Speaker.hush.calls.size == 1
+  expect not tab.is_checked("Repeat") and tab.count(css(".ring")) == 0
+}
+
+test "starting over asks first, darkens the room and keeps the match" {
+  tab = open_matched()
+  tab.click("Start over")
+  tab.press("escape")
+  expect tab.count(css(".lit")) == 1
+  tab.click("Start over")
+  tab.click("Clear the bench")
+  expect tab.count(css(".lit, .tick, .panel")) == 0 and tab.is_disabled("Undo")
+  expect tab.is_visible("Room 1, matched")
+}
+
+test "a random room has an address that opens it for a friend" {
+  tab = open_tab("/")
+  tab.click("A random room")
+  expect title(tab) != "1. One wall"
+  expect title(open_tab(tab.address(), browser: "friend")) == title(tab)
+}
+
+test "an address with no such room opens the first" {
+  expect title(open_tab("/?room={each("0", "1000", "-3", "two", "")}")) == "1. One wall"
+}
+
+fn save_layout(tab: BrowserTab, layout: Str) {
+  tab.store(:local, "progress", `{"attempts": [[1, {"layout": ` + layout + `}]]}`)
+}
+
+test "a saved attempt that doesn't fit its room is set aside" {
+  layout = each(
+    `[null, null]`,
+    `[{"length": 200, "x": 500, "y": 100, "angle": 0}]`,
+    `[{"length": 500, "x": 5000, "y": 100, "angle": 0}]`,
+  )
+  tab = open_blank_tab()
+  save_layout(tab, layout)
+  tab.visit("/")
+  expect tab.count(css(".rack button")) == 1 and tab.count(css(".panel")) == 0
+  save_layout(tab, `[{"length": 500, "x": 500, "y": 100, "angle": 0}]`)
+  expect line_at(tab, ".board") == "250,100 750,100"
+}
