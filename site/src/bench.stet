@@ -3,6 +3,7 @@ import icons { Icon }
 import ./floor { Grid, WallLine, meters }
 import ./game
 import ./hands
+import ./hints { HintMarks }
 import ./listening
 import ./rules/attempt { standing }
 import ./rules/echoes { reflections }
@@ -27,6 +28,7 @@ pub view Bench() {
         aria-label="The workbench"
       >
         <Grid/>
+        <HintMarks/>
         <Paths/>
         for index, slot in hands.layout key index {
           // A panel that's being carried off the floor is still drawn, so that it keeps the
@@ -42,17 +44,23 @@ pub view Bench() {
         }
         <Spots source={:yours}/>
       </svg>
-      if standing(hands.layout).is_empty() {
-        <p class="caption">"Take a panel from the rack below, and build what you hear."</p>
-      } else if game.number == 1 and not game.current.is_lit {
-        <p class="caption">"Drag the panel to slide it, or drag one of its ends to turn it."</p>
-      }
+      <p class="caption" role="status">{caption()}</p>
     </div>
     <div class="tools">
       <Rack/>
       <PanelTools/>
     </div>
   </section>
+}
+
+fn caption() -> Text {
+  if hints.shown is some(hint) { return hints.in_words(hint) }
+  if standing(hands.layout).is_empty() {
+    return "Take a panel from the rack below, and build what you hear."
+  }
+
+  if game.number > 1 or game.current.is_lit { return "" }
+  "Drag the panel to slide it, or drag one of its ends to turn it."
 }
 
 // The path of each echo in the player's room, from where they stand. It flashes as it's heard.

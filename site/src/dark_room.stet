@@ -1,6 +1,8 @@
 // The hidden room. Its walls aren't on the page at all until it's been matched.
+import icons { Icon }
 import ./floor { Grid }
 import ./game
+import ./hints
 import ./listening
 import ./lit_room { LitRoom }
 import ./rules/room { Spot }
@@ -48,6 +50,9 @@ pub view DarkRoom() {
           "Repeat"
         </label>
       </div>
+      <button class="ghost small" disabled={not hints.can_ask} on.click={hints.ask()}>
+        <Icon name={icons.lightbulb}/>"Hint"
+      </button>
     </div>
   </section>
 }

@@ -3,6 +3,7 @@ import icons { Icon }
 import widgets/dialog
 import ./game
 import ./hands
+import ./hints
 import ./listening
 import ./rules/attempt { Mark }
 import ./rules/catalog { RoomNumber, last_number }
@@ -11,6 +12,7 @@ import ./rules/tour
 // Nothing that was held, heard or sounding is carried into another attempt.
 fn leave() {
   hands.clear()
+  hints.forget()
   listening.forget()
 }
 

@@ -1,0 +1,28 @@
+// A hint points out one echo that has no partner. It tells only what could have been heard.
+import ./echoes { Echo }
+import ./pairing { Comparison }
+import ./room { Spot }
+
+// An echo is missing from the player's room, or is a stray that's only there.
+pub type Fault = missing | stray
+
+pub data Hint { spot: Spot, fault: Fault, echo: Echo }
+
+// The echoes that have no partner at one spot, with the missing ones first.
+pub fn hints_at(spot: Spot, compared: Comparison) -> List<Hint> {
+  var found = List<Hint>()
+  for index, echo in compared.hidden {
+    if compared.partners[index] is none { found.push(Hint { spot, fault: :missing, echo }) }
+  }
+
+  for index, echo in compared.built {
+    if not compared.partners.has(index) { found.push(Hint { spot, fault: :stray, echo }) }
+  }
+
+  found
+}
+
+// The directions that an echo may have come from, in degrees clockwise from straight ahead.
+pub fn bearings(echo: Echo) -> List<Int> {
+  if echo.side.abs() == 90 { [echo.side] } else { [echo.side, 180 - echo.side] }
+}
