@@ -3,6 +3,8 @@ import widgets/tooltips
 import ./bench { Bench }
 import ./dark_room { DarkRoom }
 import ./headline { Headline }
+import ./help { Help }
+import ./keys
 import ./listening
 import ./room_picker { RoomPicker }
 import ./speaker { Speaker, WebAudio }
@@ -11,8 +13,8 @@ import ./stations { Stations }
 with Speaker = WebAudio {}
 
 view Page() {
-  <main class="game dark">
-    <header><h1>"A Room From Its Echoes"</h1><RoomPicker/></header>
+  <main class="game dark" on.keydown={keys.press(event)}>
+    <header><h1>"A Room From Its Echoes"</h1><RoomPicker/><Help/></header>
     <Headline/>
     if listening.is_soundless {
       <p class="alert warning" role="alert">

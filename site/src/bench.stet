@@ -149,10 +149,10 @@ view PanelTools() {
     <Tool label="Put away" disabled={@has_none} on.click={hands.put_away()}>
       <Icon name={icons.archive}/>
     </Tool>
-    <Tool label="Undo" disabled={not game.history.can_undo()} on.click={game.step_back()}>
+    <Tool label="Undo" disabled={not game.history.can_undo()} on.click={hands.undo()}>
       <Icon name={icons.undo_2}/>
     </Tool>
-    <Tool label="Redo" disabled={not game.history.can_redo()} on.click={game.step_forward()}>
+    <Tool label="Redo" disabled={not game.history.can_redo()} on.click={hands.redo()}>
       <Icon name={icons.redo_2}/>
     </Tool>
   </div>

@@ -52,6 +52,16 @@ pub fn turn(degrees: Int) { set_chosen(@chosen_panel?.turned(degrees)) }
 
 pub fn put_away() { set_chosen(none) }
 
+pub fn undo() {
+  drop_grip()
+  game.step_back()
+}
+
+pub fn redo() {
+  drop_grip()
+  game.step_forward()
+}
+
 fn set_chosen(placed: Panel?) {
   drop_grip()
   if @chosen is some(index) { set_down(index, placed) }

@@ -61,10 +61,12 @@ pub fn click_in(source: Source) -> Click? {
 }
 
 // Clicks once in each of these rooms, in turn.
-pub action listen(from: Spot, sources: List<Source>) {
+pub action listen(from: Spot, sources: List<Source>, after: Duration = 0s) {
   restart if running
 
   @spot = from
+  @sounding = none
+  if after > 0s { await sleep(after) }
   loop {
     for source in sources { await click_once(from, source) }
     if not @repeats { break }
@@ -108,7 +110,7 @@ pub fn forget() {
   @heard_layouts.clear()
 }
 
-fn fall_silent() {
+pub fn fall_silent() {
   listen.stop()
   Speaker.hush()
   @sounding = none
@@ -121,6 +123,7 @@ pub fn answer_move(has_lit_room: Bool) {
     fall_silent()
     play(synth.chime())
   } else if not @repeats {
-    listen(@spot, [:yours])
+    // The pause lets a run of key presses end in one click.
+    listen(@spot, [:yours], after: 150ms)
   }
 }

@@ -31,6 +31,9 @@ test "a panel that's set down is heard from where the player stands" with Speake
   tab = open_tab("/")
   tab.click("Your room from B")
   tab.click("Panel 1")
+  tab.click("Turn left")
+  tab.click("Turn right")
+  wait(200ms)
   expect played() == [[], [(653, 50)]]
   expect tab.attribute(css(".paths"), "transform") == "translate(420 460)"
   expect tab.attribute(css(".path"), "y2") == "-280"

@@ -1,4 +1,4 @@
-import test_tabs { BrowserTab, css, open_tab }
+import test_tabs { BrowserTab, css, open_tab, wait }
 import ./player { bench, drag, open_with_upright_panel }
 import ./rules/catalog
 import ./rules/geometry { floor_depth, floor_width }
@@ -44,6 +44,7 @@ test "ticks pair up during a drag, and strays are counted" with test_tabs {
 
 test "without the strip there are no ticks, and a count has to be listened for" with test_tabs {
   tab = open_with_upright_panel()
+  wait(200ms)
   tab.click("Echo strip")
   tab.click("Dark room from B")
   tab.click("Dark room from A")
@@ -51,6 +52,7 @@ test "without the strip there are no ticks, and a count has to be listened for" 
   expect tallies(tab)[..2] == ["0 of 1 echo paired · 1 stray", "Listen to your room to compare"]
   tab.click("Your room from B")
   drag(tab, (620.0, 200.0), (640.0, 200.0))
+  wait(200ms)
   expect tallies(tab)[..2] == ["Listen to your room to compare", "0 of 1 echo paired · 1 stray"]
   tab.reload()
   expect not tab.is_checked("Echo strip")

@@ -1,0 +1,82 @@
+// The whole game can be played from the keyboard.
+import widgets/shortcuts { Command, Keys }
+import ./game
+import ./hands
+import ./hints
+import ./listening { Source }
+import ./rules/panel { slide_step, turn_step }
+import ./rules/room { Spot }
+
+pub type Order =
+  | compare(Spot)
+  | click(Source)
+  | take_out(Int)
+  | slide(Int, Int)
+  | turn(Int)
+  | put_away
+  | cancel_drag
+  | undo
+  | redo
+  | toggle_strip
+  | toggle_repeat
+  | hint
+
+fn command(id: Order, label: Str, keys: Keys) -> Command<Order> { Command { id, label, keys } }
+
+const general: List<Command<Order>> = [
+  command(:compare(:a), "Both rooms from A", "a"),
+  command(:compare(:b), "Both rooms from B", "b"),
+  command(:compare(:c), "Both rooms from C", "c"),
+  command(:click(:hidden), "Click in the dark room", "d"),
+  command(:click(:yours), "Click in your room", "y"),
+  command(:toggle_repeat, "Repeat", "r"),
+  command(:toggle_strip, "Echo strip", "s"),
+  command(:hint, "Hint", "h"),
+  command(:undo, "Undo", "mod+z"),
+  command(:redo, "Redo", "mod+shift+z"),
+]
+
+const for_chosen_panel: List<Command<Order>> = [
+  command(:slide(0, -slide_step), "Slide up", "up"),
+  command(:slide(0, slide_step), "Slide down", "down"),
+  command(:slide(-slide_step, 0), "Slide left", "left"),
+  command(:slide(slide_step, 0), "Slide right", "right"),
+  command(:turn(-turn_step), "Turn left", "q"),
+  command(:turn(turn_step), "Turn right", "e"),
+  command(:put_away, "Put away", "backspace"),
+]
+
+const digits: List<Keys> = ["1", "2", "3", "4", "5", "6"]
+
+live for_rack = List.filled_by(
+  game.hidden.panels.size,
+  i => command(:take_out(i), "Take panel {i + 1}", digits[i]),
+)
+
+pub live all_commands = general + @for_rack + for_chosen_panel
+
+// The arrows still scroll the page while there's no panel for them to move.
+live commands = general
+  + @for_rack
+  + (if hands.chosen_panel is none { [] } else { for_chosen_panel })
+  + (if hands.dragged is none { [] } else { [command(:cancel_drag, "Cancel", "escape")] })
+
+var listener = shortcuts.Listener()
+
+pub fn press(event: KeyEvent) {
+  order = @listener.press(event, @commands) else return
+  match order {
+    :compare(spot) => listening.listen(spot, [:hidden, :yours])
+    :click(source) => listening.listen(listening.spot, [source])
+    :take_out(index) => hands.take_out(index)
+    :slide(dx, dy) => hands.slide(dx, dy)
+    :turn(degrees) => hands.turn(degrees)
+    :put_away => hands.put_away()
+    :cancel_drag => hands.drop_grip()
+    :undo => hands.undo()
+    :redo => hands.redo()
+    :toggle_strip => listening.set_strip(not listening.shows_strip)
+    :toggle_repeat => listening.set_repeats(not listening.repeats)
+    :hint => hints.ask()
+  }
+}
