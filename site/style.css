@@ -67,5 +67,7 @@ h1 { margin: 0; font-size: 1.5rem; font-weight: 500; letter-spacing: 0 }
 
 @media (max-width: 760px) {
   .game { padding-inline: 12px }
+  h1 { flex: 1; font-size: 1.3rem }
+  .caption { font-size: 0.9rem }
   .sides { grid-template-columns: minmax(0, 1fr) }
 }

@@ -52,3 +52,9 @@ circle.reach { fill: transparent }
 .rack [aria-pressed="true"] { border-color: var(--yours) }
 
 .tool-buttons { display: flex }
+.tool-buttons > :nth-child(4) { margin-inline-start: 14px }
+
+@media (pointer: coarse) {
+  line.reach { stroke-width: 80 }
+  circle.reach { stroke: transparent; stroke-width: 40 }
+}

@@ -44,7 +44,7 @@ pub view Bench() {
         }
         <Spots source={:yours}/>
       </svg>
-      <p class="caption" role="status">{caption()}</p>
+      <p class="caption">{caption()}</p>
     </div>
     <div class="tools">
       <Rack/>
@@ -54,7 +54,6 @@ pub view Bench() {
 }
 
 fn caption() -> Text {
-  if hints.shown is some(hint) { return hints.in_words(hint) }
   if standing(hands.layout).is_empty() {
     return "Take a panel from the rack below, and build what you hear."
   }

@@ -5,13 +5,14 @@ import ./game
 import ./hints
 import ./listening
 import ./lit_room { LitRoom }
-import ./rules/room { Spot }
 import ./spots { Spots }
 
 pub view DarkRoom() {
   <section class="side hidden-room" aria-label="The dark room">
     <div class="frame">
-      <h2>"The dark room"</h2>
+      <h2>
+        if game.current.is_lit { "Lights on" } else { "The dark room" }
+      </h2>
       <svg
         id="dark-room"
         class="floor"
@@ -23,11 +24,7 @@ pub view DarkRoom() {
         if game.current.is_lit { <LitRoom/> }
         <Spots source={:hidden}/>
       </svg>
-      if not Spot.all.any(spot => listening.has_heard(spot)) {
-        <p class="caption">
-          "There are walls here that you can't see. Put on headphones, and click a spot."
-        </p>
-      }
+      <p class="caption" role="status">{caption()}</p>
     </div>
     <div class="tools">
       <div class="switches">
@@ -55,4 +52,10 @@ pub view DarkRoom() {
       </button>
     </div>
   </section>
+}
+
+fn caption() -> Text {
+  if hints.shown is some(hint) { return hints.in_words(hint) }
+  if listening.has_begun { return "" }
+  "There are walls here that you can't see. Put on headphones, and click a spot."
 }

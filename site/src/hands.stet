@@ -70,7 +70,11 @@ fn set_chosen(placed: Panel?) {
 fn set_down(index: Int, placed: Panel?) {
   was_lit = game.current.is_lit
   game.set_panel(index, placed)
-  listening.answer_move(game.current.is_lit and not was_lit)
+  has_lit_room = game.current.is_lit and not was_lit
+  listening.answer_move(has_lit_room)
+
+  // On a phone, the dark room may be off the screen.
+  if has_lit_room { Window.scroll_into_view("headline") }
 }
 
 pub fn grab(index: Int, handle: Handle, event: PointerEvent) {

@@ -7,7 +7,7 @@ import ./rules/attempt { standing }
 pub view Headline() {
   live is_matching = game.hidden.accepts(standing(game.current.layout))
 
-  <div class="headline" class.won={game.current.is_lit}>
+  <div id="headline" class="headline" class.won={game.current.is_lit}>
     <h2>"{game.number}. {game.hidden.title}"</h2>
     <p role="status">
       if not game.current.is_lit {

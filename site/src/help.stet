@@ -71,7 +71,7 @@ view Rules() {
       "that's left over is a stray. Any room with no echo left over is a match, whatever its shape."
     </li>
     <li>
-      "On the strip, get each amber tick into a blue box. To match a room by ear, switch the strip "
+      "On the strip, get each amber bead into a blue box. To match a room by ear, switch the strip "
       "off before your first click, and take no hints."
     </li>
   </ul>

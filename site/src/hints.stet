@@ -26,8 +26,8 @@ pub fn forget() { @asked = none }
 
 pub fn in_words(it: Hint) -> Text {
   match it.fault {
-    :missing => "{it.spot.letter} hears a wall at {describe(it.echo)}. It lies along a blue mark."
-    :stray => "{it.spot.letter} hears an echo too many, at {describe(it.echo)}. Move that panel, or block it."
+    :missing => "From {it.spot.letter} there's a wall at {describe(it.echo)}. It lies along a blue mark in your room."
+    :stray => "From {it.spot.letter} you have an echo too many, at {describe(it.echo)}. Move that panel, or block it."
   }
 }
 

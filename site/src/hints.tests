@@ -3,13 +3,14 @@ import ./player { drag, open_with_upright_panel }
 
 with test_tabs
 
-fn caption(tab: BrowserTab) -> Text { tab.texts(css(".yours .caption")).join("") }
+fn caption(tab: BrowserTab) -> Text { tab.texts(css(".hidden-room .caption")).join("") }
 
 test "a hint marks both places that an echo could be from" {
   tab = open_tab("/?room=3")
   tab.click("Dark room from B")
   tab.click("Hint")
-  expect caption(tab) == "B hears a wall at 1.8 m, 45° to the right. It lies along a blue mark."
+  expect caption(tab)
+    == "From B there's a wall at 1.8 m, 45° to the right. It lies along a blue mark in your room."
   expect tab.attribute(css(".hint"), "transform") == "translate(480 260)"
   expect tab.attribute(css(".hint path[transform='rotate(45)']"), "d") == "M -70 -177 h 140"
   expect tab.count(css(".hint path[transform='rotate(135)']")) == 1

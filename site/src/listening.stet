@@ -33,6 +33,8 @@ pub live shows_strip = @strip_choice.value
 
 pub live comparisons = Spot.all.map(from => game.hidden.compare(standing(hands.layout), from))
 
+pub live has_begun = Spot.all.any(from => has_heard(from))
+
 pub fn comparison_at(from: Spot) -> Comparison { @comparisons[Int(from)] }
 
 pub fn has_heard(from: Spot) -> Bool { @heard.has(from) or game.current.is_lit }

@@ -5,7 +5,7 @@
 .features { fill: var(--tint) }
 .head { fill: var(--night); stroke: var(--tint); stroke-width: 3 }
 .spot text { fill: var(--tint); font-size: 24px }
-.current .head { fill: var(--tint) }
+.current .head { fill: var(--tint); stroke: var(--night) }
 .current text { fill: var(--night) }
 
 .ring {
@@ -17,6 +17,8 @@
   animation: spread linear both;
 }
 
+.beckon { fill: none; stroke: var(--tint); stroke-width: 2.5; pointer-events: none; animation: spread 2.8s ease-out infinite }
+
 @keyframes spread {
   from { transform: scale(0); opacity: 1 }
   70% { opacity: 0.7 }
@@ -24,5 +26,9 @@
 }
 
 @media (prefers-reduced-motion: reduce) {
-  .ring { display: none }
+  .ring, .beckon { display: none }
+}
+
+@media (max-width: 560px) {
+  .spot > * { scale: 1.4 }
 }

@@ -33,6 +33,7 @@ view Marker(spot: Spot, source: Source) {
     on.keydown.enter={listening.listen(spot, [source])}
     on.keydown.space.prevent={listening.listen(spot, [source])}
   >
+    if source == :hidden and not listening.has_begun { <circle class="beckon" r="110"/> }
     <circle class="halo" r="42"/>
     <path
       class="features"

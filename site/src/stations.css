@@ -32,11 +32,14 @@ h3 {
 .tally.matched { color: var(--paired) }
 
 .buttons { display: flex; flex-wrap: wrap; gap: 6px }
-.buttons button { flex: auto; padding-inline: 6px }
+.buttons button { flex: auto; padding-inline: 6px; background: #222a39 }
+.buttons button:hover { background: #2d374b }
 .from-hidden { --tint: var(--hidden); color: var(--tint) }
 .from-yours { --tint: var(--yours); color: var(--tint) }
-.buttons .sounding { background: var(--tint); color: var(--night) }
+.buttons button.sounding { background: var(--tint); color: var(--night) }
 
-@media (max-width: 760px) {
-  .stations { grid-template-columns: minmax(0, 1fr) }
+/* The cards scroll sideways when they won't fit, so that any strip can be watched beside the bench. */
+@media (max-width: 960px) {
+  .stations { grid-template-columns: repeat(3, min(88%, 340px)); overflow-x: auto; scroll-snap-type: x proximity }
+  .station { scroll-snap-align: center }
 }

@@ -4,12 +4,13 @@
 .axes text { fill: var(--faint); font-size: 26px; text-anchor: middle; dominant-baseline: central }
 
 .tick { stroke: var(--tint); stroke-linecap: round }
-.tick.yours { --tint: var(--yours); stroke-width: 9 }
-.tick.hidden { --tint: var(--hidden); stroke-width: 6; animation: arrive 0.15s both }
+.tick.yours { --tint: var(--yours); stroke-width: 3.5 }
+.tick circle { fill: var(--tint); stroke: var(--surface); stroke-width: 2 }
+.tick.hidden { --tint: var(--hidden); stroke-width: 4; animation: arrive 0.15s both }
 .tick rect { fill: var(--tint); fill-opacity: 0.25; stroke-width: 2 }
 .tick.paired { --tint: var(--paired) }
 
-.sweep { opacity: 0.13; animation: sweep linear both }
+.sweep { opacity: 0.1; animation: sweep linear both }
 .from-hidden { fill: var(--hidden) }
 .from-yours { fill: var(--yours) }
 

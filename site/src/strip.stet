@@ -29,15 +29,7 @@ pub view Strip(spot: Spot) {
       }
     }
     for index, echo in @compared.built key index {
-      <line
-        class="tick yours"
-        class.paired={@is_heard and @compared.partners.has(index)}
-        role="img"
-        aria-label="Your room: {describe(echo)}"
-        transform="translate({echo.distance} {echo.side})"
-        y1={-tick_reach}
-        y2={tick_reach}
-      />
+      <BuiltTick echo={echo} is_paired={@is_heard and @compared.partners.has(index)}/>
     }
     if listening.sounding is some(click) and click.spot == spot {
       <svg key={click.id} y="-108" width={click.reach} height="216">
@@ -71,6 +63,19 @@ view HiddenTick(echo: Echo, is_paired: Bool) {
       rx="6"
     />
     <line y1={-tick_reach} y2={tick_reach}/>
+  </g>
+}
+
+view BuiltTick(echo: Echo, is_paired: Bool) {
+  <g
+    class="tick yours"
+    class.paired={is_paired}
+    role="img"
+    aria-label="Your room: {describe(echo)}"
+    transform="translate({echo.distance} {echo.side})"
+  >
+    <line y1={-tick_reach} y2={tick_reach}/>
+    <circle r="8"/>
   </g>
 }
 
