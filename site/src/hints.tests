@@ -1,4 +1,6 @@
-import test_tabs { BrowserTab, css, open_tab }
+import json
+import test_tabs { BrowserTab, css, open_blank_tab, open_tab }
+import ./rules/panel { Panel }
 import ./player { drag, open_with_upright_panel }
 
 with test_tabs
@@ -34,4 +36,21 @@ test "starting over takes a hint away" {
   tab.click("Start over")
   tab.click("Clear the bench")
   expect tab.count(css(".hint")) == 0
+}
+
+test "when nothing is missing, a hint finds the stray and the spot that has it" {
+  // This is the chapel, except that its right wall reaches up past the roof, where A can hear it.
+  walls = [
+    (600, 500, 660, 0), (400, 310, 160, 150), (400, 600, 110, 30), (400, 140, 460, 90),
+    (400, 860, 400, 90),
+  ]
+  layout = walls.map(((length, x, y, angle)) => some(Panel { length, x, y, angle }))
+  tab = open_blank_tab()
+  tab.store(:local, "progress", `{"attempts": [[7, {"layout": ` + json.encode(layout) + `}]]}`)
+  tab.visit("/?room=7")
+  tab.click("Dark room from C")
+  tab.click("Hint")
+  expect caption(tab)
+    == "From A you have an echo too many, at 4.8 m, 90° to the right. Move that panel, or block it."
+  expect tab.name_of(css(".sounding")) == "Your room from A" and tab.count(css(".hint")) == 0
 }
