@@ -67,3 +67,18 @@ test "every echo fits on the strip" {
     }
   }
 }
+
+test "with several echoes, it's the ones that pair that turn green" with test_tabs {
+  tab = open_tab("/?room=2")
+  for key in "a 2 up up".words() { tab.press(key) }
+
+  // From A, the left wall comes first, at 1 m. The panel pairs with the one ahead, at 2.6 m.
+  expect tallies(tab)[0] == "1 of 2 echoes paired"
+  expect tick(tab, "#station-a .hidden.paired").0 == "translate(260 0)"
+  expect tick(tab, "#station-a .yours.paired").0 == "translate(230 0)"
+
+  box = ["x", "y", "width", "height"].map(
+    it => tab.attribute(css("#station-a .paired rect"), it) else ""
+  )
+  expect box == ["-30", "-10", "60", "20"]
+}

@@ -1,0 +1,44 @@
+import test_tabs { BrowserTab, css, open_tab, wait }
+
+with test_tabs
+
+fn read(tab: BrowserTab, selector: Str, name: Str) -> Text {
+  tab.attribute(css(selector), name) else ""
+}
+
+// The time in an element's style, in milliseconds.
+fn timing(tab: BrowserTab, selector: Str) -> Int {
+  (_, value) = read(tab, selector, "style").cut(':')
+  seconds = (value else "").cut('s').0.trim().to_float() else panic("the style has no time")
+  (seconds * 1000.0).round().to_int_clamped()
+}
+
+test "the spots are in the same places on both floors" {
+  tab = open_tab("/")
+  for place in ["the dark room", "your room"] {
+    found = ["A", "B", "C"].map(it => tab.attribute("Spot {it} in {place}", "transform") else "")
+    expect found == ["translate(340 260)", "translate(420 460)", "translate(580 320)"]
+  }
+}
+
+test "the ring and the strip's sweep keep time with the echoes" {
+  tab = open_tab("/")
+  tab.click("Dark room from C")
+
+  // Slowed sound goes 4 m and back in 933 ms, and 1.8 m and back in 420.
+  expect read(tab, ".ring", "r") == "400" and timing(tab, ".ring") == 933
+  expect read(tab, ".sweep", "width") == "400" and timing(tab, ".sweep") == 933
+  expect timing(tab, ".tick") == 420
+}
+
+test "a path meets its panel square on, and flashes there as its echo is heard" {
+  tab = open_tab("/")
+  tab.press("1")
+  for _ in 0..6 { tab.press("e") }
+  tab.click("Your room from B")
+  wait(100ms)
+
+  // The panel runs from (283, 55) to (717, 305), which is 283 cm from B.
+  expect (read(tab, ".path", "x2"), read(tab, ".path", "y2")) == ("141", "-245")
+  expect timing(tab, ".flash") == 660
+}
