@@ -81,3 +81,26 @@ test "a saved attempt that doesn't fit its room is set aside" {
   save_layout(tab, `[{"length": 500, "x": 500, "y": 100, "angle": 0}]`)
   expect line_at(tab, ".board") == "250,100 750,100"
 }
+
+// Its last panel is 40 cm too far down the floor.
+const saved_in_room_12 = """
+  \{"attempts": [[12, \{"had_help": true, "is_lit": false, "mark": "unmatched", "layout": [
+    \{"length": 300, "x": 790, "y": 280, "angle": 60},
+    \{"length": 300, "x": 760, "y": 570, "angle": 145},
+    \{"length": 300, "x": 320, "y": 530, "angle": 40},
+    \{"length": 300, "x": 60, "y": 310, "angle": 85},
+    \{"length": 300, "x": 450, "y": 180, "angle": 5}
+  ]}]]}
+  """
+
+test "a bench that was saved in a grown room can be finished later" {
+  tab = open_blank_tab()
+  tab.store(:local, "progress", saved_in_room_12)
+  tab.visit("/?room=12")
+  expect title(tab) == "12. The hollow pantry"
+  expect tab.count(css(".panel")) == 5 and tab.count(css(".lit")) == 0
+  tab.press("5")
+  tab.press("up")
+  expect tab.is_visible("Room 12, matched")
+  expect line_at(tab, ".hidden-wall[x1='301']") == "301,127 599,153"
+}
