@@ -1,5 +1,6 @@
 // What comes back from a click.
 import ./geometry { Point, Wall }
+import ./places { Blend, is_clear_reflection, reflect_together }
 
 // All that an ear can tell about an echo. `distance` is to the wall, in centimeters. `side` is in
 // degrees, from -90 at the left ear to 90 at the right. Two ears can't tell ahead from behind, so
@@ -14,6 +15,10 @@ pub data Reflection { wall: Int, echo: Echo }
 
 // Whether a click can get to this wall and straight back.
 pub fn has_clear_path(walls: [Wall], index: Int, spot: Point) -> Bool {
+  require 0 <= index < walls.size
+  claim never panics
+  claim result == any at: Blend { is_clear_reflection(walls, walls[index], spot, at) }
+
   walls[index].faces(spot) and not walls.any(other => other.blocks(walls[index], spot))
 }
 
@@ -26,29 +31,39 @@ pub fn reflections(walls: [Wall], spot: Point) -> List<Reflection> {
     every earlier in 0..later { result[earlier].wall < result[later].wall }
   }
 
-  // It gives one only if it faces the spot and no wall is in the way.
+  // It gives one only if a click can get to it and straight back.
   claim every found in result {
     0 <= found.wall < walls.size
-      and walls[found.wall].faces(spot)
-      and (every other in walls { not other.blocks(walls[found.wall], spot) })
+      and (any at: Blend { is_clear_reflection(walls, walls[found.wall], spot, at) })
       and found.echo == echo_from(walls[found.wall], spot)
   }
 
   // No clear path goes unheard. Where walls overlap, one of them answers for both.
-  claim every index in 0..walls.size {
-    if has_clear_path(walls, index, spot) {
-      any found in result {
-        found.wall == index or walls[found.wall].shares_path(walls[index], spot)
-      }
+  claim every wall in walls {
+    if any at: Blend { is_clear_reflection(walls, wall, spot, at) } {
+      any found in result { reflect_together(walls[found.wall], wall, spot) }
+    }
+  }
+
+  // Nor is any path heard twice.
+  claim every later in 0..result.size {
+    every earlier in 0..later {
+      not reflect_together(walls[result[earlier].wall], walls[result[later].wall], spot)
     }
   }
 
   var heard = List<Reflection>()
   for index, wall in walls {
     invariant every found in heard { 0 <= found.wall < index }
+    invariant every earlier in 0..index {
+      if has_clear_path(walls, earlier, spot) {
+        any found in heard { reflect_together(walls[found.wall], walls[earlier], spot) }
+      }
+    }
 
     if not has_clear_path(walls, index, spot) { continue }
     if heard.any(found => walls[found.wall].shares_path(wall, spot)) { continue }
+    prove reflect_together(wall, wall, spot)
     heard.push(Reflection { wall: index, echo: echo_from(wall, spot) })
   }
 
@@ -63,6 +78,9 @@ pub fn echoes(walls: [Wall], spot: Point) -> List<Echo> {
 }
 
 fn echo_from(wall: Wall, spot: Point) -> Echo {
+  require wall.start != wall.end
+  claim never panics
+
   (x, y) = wall.reach(spot)
   Echo {
     distance: x.hypot(y).round().to_int_clamped(0, 1250),

@@ -1,5 +1,10 @@
 // The floor, its walls, and the path that a click takes to a wall and back. Lengths are whole
 // centimeters, so whether a path is clear never depends on rounding.
+import ./places {
+  Blend, Place, is_in_the_way, is_same_place, place_on, place_toward, reflect_together, reflects_at,
+}
+
+part proofs/geometry
 
 pub const floor_width = 1000
 pub const floor_depth = 700
@@ -29,36 +34,40 @@ fn sight(wall: Wall, spot: Point, point: Point) -> Sighting {
 // Whether the perpendicular from the spot lands on the wall, ends included. A wall that's edge on
 // to the spot has no face to reflect from.
 pub fn Wall.faces(self, spot: Point) -> Bool {
+  claim result == any at: Blend { reflects_at(self, spot, at) }
+
+  proof faces_where_it_reflects(self, spot)
   start = sight(self, spot, @start)
   start.out > 0 and start.aside <= 0 <= sight(self, spot, @end).aside
 }
 
 // Whether this wall touches the path from the spot to `target`, anywhere short of the target.
 pub fn Wall.blocks(self, target: Wall, spot: Point) -> Bool {
+  claim every at: Blend {
+    if reflects_at(target, spot, at) { result == is_in_the_way(self, spot, place_on(target, at)) }
+  }
+
+  proof blocks_where_it_is_in_the_way(self, target, spot)
   depth = sight(target, spot, target.start).out
   depth > 0 and meets_path(sight(target, spot, @start), sight(target, spot, @end), depth)
 }
 
-// Every point of the segment from a to b is a blend of its ends, with some weight on each.
-spec fn is_on_path(a: Sighting, b: Sighting, depth: Int, weights: (Int, Int)) -> Bool {
-  (on_a, on_b) = weights
-  on_a >= 0
-    and on_b >= 0
-    and on_a + on_b > 0
-    and on_a * a.aside + on_b * b.aside == 0
-    and 0 <= on_a * a.out + on_b * b.out < depth * (on_a + on_b)
+// This blend of a and b is on the path, and short of `depth`.
+spec fn is_on_path(a: Sighting, b: Sighting, depth: Int, at: Blend) -> Bool {
+  at.on_start * a.aside + at.on_end * b.aside == 0
+    and 0 <= at.on_start * a.out + at.on_end * b.out < depth * (at.on_start + at.on_end)
 }
 
 fn meets_path(a: Sighting, b: Sighting, depth: Scaled) -> Bool {
   require depth > 0
 
   // This is true just when some point of the segment is on the path.
-  claim result == any weights: (Int, Int) { is_on_path(a, b, depth, weights) }
+  claim result == any at: Blend { is_on_path(a, b, depth, at) }
 
   if min(a.aside, b.aside) > 0 or max(a.aside, b.aside) < 0 { return false }
   (on_a, on_b) = weights_at_line(a, b)
   is_met = 0 <= on_a * a.out + on_b * b.out < depth * (on_a + on_b)
-  prove is_met == is_on_path(a, b, depth, (on_a, on_b))
+  prove is_met == is_on_path(a, b, depth, Blend { on_start: on_a, on_end: on_b })
   is_met
 }
 
@@ -72,6 +81,9 @@ fn weights_at_line(a: Sighting, b: Sighting) -> (Int, Int) {
 
 // Whether a click meets both walls square on at the same point, as it does where two overlap.
 pub fn Wall.shares_path(self, other: Wall, spot: Point) -> Bool {
+  claim result == reflect_together(self, other, spot)
+
+  proof shares_where_both_reflect(self, other, spot)
   depth = sight(self, spot, @start).out
   @faces(spot)
     and other.faces(spot)
