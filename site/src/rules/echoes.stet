@@ -55,11 +55,6 @@ pub fn reflections(walls: [Wall], spot: Point) -> List<Reflection> {
   var heard = List<Reflection>()
   for index, wall in walls {
     invariant every found in heard { 0 <= found.wall < index }
-    invariant every earlier in 0..index {
-      if has_clear_path(walls, earlier, spot) {
-        any found in heard { reflect_together(walls[found.wall], walls[earlier], spot) }
-      }
-    }
 
     if not has_clear_path(walls, index, spot) { continue }
     if heard.any(found => walls[found.wall].shares_path(wall, spot)) { continue }

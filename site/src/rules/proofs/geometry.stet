@@ -32,19 +32,14 @@ proof fn blends_are_kept(wall: Wall, spot: Point, other: Wall, at: Blend) {
   claim out_of(wall, spot, place_on(other, at)) == at.on_start * a.out + at.on_end * b.out
 }
 
-proof fn paths_are_kept(wall: Wall, spot: Point, goal: Place, at: Blend) {
-  claim aside_of(wall, spot, place_toward(spot, goal, at)) == at.on_end * aside_of(wall, spot, goal)
-  claim out_of(wall, spot, place_toward(spot, goal, at)) == at.on_end * out_of(wall, spot, goal)
-}
-
 // Only a step of no length goes neither along a direction nor across it.
 proof fn is_no_step(dx: Int, dy: Int, x: Int, y: Int) {
   require dx != 0 or dy != 0
   claim (dx * x + dy * y == 0 and dx * y - dy * x == 0) == (x == 0 and y == 0)
 
-  prove dx * dx + dy * dy > 0
+  // The step can be worked out again from its two measures.
   prove (dx * dx + dy * dy) * x == dx * (dx * x + dy * y) - dy * (dx * y - dy * x)
-  prove (dx * dx + dy * dy) * y == dy * (dx * x + dy * y) + dx * (dx * y - dy * x)
+    and (dx * dx + dy * dy) * y == dy * (dx * x + dy * y) + dx * (dx * y - dy * x)
 }
 
 proof fn places_are_told_apart(wall: Wall, spot: Point, a: Place, b: Place) {
@@ -58,9 +53,6 @@ proof fn places_are_told_apart(wall: Wall, spot: Point, a: Place, b: Place) {
   spec x = a.x * b.scale - b.x * a.scale
   spec y = a.y * b.scale - b.y * a.scale
   is_no_step(dx, dy, x, y)
-  prove aside_of(wall, spot, a) * b.scale - aside_of(wall, spot, b) * a.scale == dx * x + dy * y
-  prove (out_of(wall, spot, a) * b.scale == out_of(wall, spot, b) * a.scale)
-    == (dx * y - dy * x == 0)
 }
 
 proof fn reflects_at_the_foot(wall: Wall, spot: Point, at: Blend) {
@@ -74,8 +66,6 @@ proof fn reflects_at_the_foot(wall: Wall, spot: Point, at: Blend) {
   spec hit = place_on(wall, at)
   blends_are_kept(wall, spot, wall, at)
   prove sight(wall, spot, wall.end).out == depth_of(wall, spot) >= 0
-  prove out_of(wall, spot, hit) == depth_of(wall, spot) * hit.scale
-  prove (out_of(wall, spot, hit) == 0) == (depth_of(wall, spot) == 0)
   if wall.start != wall.end {
     is_no_step(
       wall.end.x - wall.start.x,
@@ -94,13 +84,11 @@ proof fn faces_where_it_reflects(wall: Wall, spot: Point) {
 
   spec dx = wall.end.x - wall.start.x
   spec dy = wall.end.y - wall.start.y
-  prove end.aside - start.aside == dx * dx + dy * dy
   if start.out > 0 { is_no_step(dx, dy, dx, dy) }
   prove if start.out > 0 { start.aside < end.aside }
   if start.out > 0 and start.aside <= 0 <= end.aside {
     spec at = Blend { on_start: end.aside, on_end: -start.aside }
     reflects_at_the_foot(wall, spot, at)
-    prove reflects_at(wall, spot, at)
   } else {
     prove every at: Blend { not reflects_at(wall, spot, at) } by {
       reflects_at_the_foot(wall, spot, at)
@@ -119,7 +107,6 @@ proof fn lies_on_path(wall: Wall, spot: Point, foot: Place, place: Place, on_pat
   spec there = place_toward(spot, foot, on_path)
   spec whole = on_path.on_start + on_path.on_end
   places_are_told_apart(wall, spot, place, there)
-  paths_are_kept(wall, spot, foot, on_path)
   prove aside_of(wall, spot, there) == 0
   prove there.scale == whole * foot.scale and there.scale > 0
   prove out_of(wall, spot, there) == on_path.on_end * depth_of(wall, spot) * foot.scale
@@ -151,7 +138,6 @@ proof fn meets_where_it_is_in_the_way(other: Wall, wall: Wall, spot: Point, foot
     blends_are_kept(wall, spot, other, at)
     spec on_path = Blend { on_start: depth * place.scale - out, on_end: out }
     lies_on_path(wall, spot, foot, place, on_path)
-    prove is_same_place(place_on(other, at), place_toward(spot, foot, on_path))
   }
 
   prove every at: Blend {
@@ -163,7 +149,6 @@ proof fn meets_where_it_is_in_the_way(other: Wall, wall: Wall, spot: Point, foot
     }
   } by {
     spec place = place_on(other, at)
-    blends_are_kept(wall, spot, other, at)
     lies_on_path(wall, spot, foot, place, on_path)
     is_short_of(out_of(wall, spot, place), depth * place.scale, on_path)
   }
@@ -193,13 +178,6 @@ proof fn blocks_where_it_is_in_the_way(other: Wall, wall: Wall, spot: Point) {
 proof fn are_parallel(ux: Int, uy: Int, vx: Int, vy: Int, x: Int, y: Int) {
   require vx != 0 or vy != 0, x != 0 or y != 0, vx * x + vy * y == 0
   claim (ux * x + uy * y == 0) == (ux * vy - uy * vx == 0)
-
-  spec along = ux * x + uy * y
-  spec turn = ux * vy - uy * vx
-  spec across = x * vy - y * vx
-  prove vx * vx + vy * vy > 0 and x * x + y * y > 0
-  prove (vx * vx + vy * vy) * along == (ux * vx + uy * vy) * (vx * x + vy * y) + turn * across
-  prove (x * x + y * y) * turn == along * across - (vx * x + vy * y) * (x * uy - y * ux)
 }
 
 proof fn has_one_foot(wall: Wall, spot: Point, foot: Place, place: Place) {
@@ -225,7 +203,6 @@ proof fn meet_if_in_line(wall: Wall, other: Wall, spot: Point, on_wall: Blend, o
   spec b = sight(wall, spot, other.end)
   reflects_at_the_foot(wall, spot, on_wall)
   has_one_foot(wall, spot, place_on(wall, on_wall), hit)
-  blends_are_kept(wall, spot, other, on_other)
   are_parallel(
     wall.end.x - wall.start.x,
     wall.end.y - wall.start.y,
@@ -234,7 +211,6 @@ proof fn meet_if_in_line(wall: Wall, other: Wall, spot: Point, on_wall: Blend, o
     hit.x - spot.x * hit.scale,
     hit.y - spot.y * hit.scale,
   )
-  prove (aside_of(wall, spot, hit) == 0) == (a.out == b.out)
   prove if a.out == b.out { out_of(wall, spot, hit) == a.out * hit.scale }
   cancel(a.out, depth_of(wall, spot), hit.scale)
 }
