@@ -68,6 +68,7 @@ pub fn reflections(walls: [Wall], spot: Point) -> List<Reflection> {
 // The echoes from a spot, soonest first. Nothing in them says which wall each came from.
 pub fn echoes(walls: [Wall], spot: Point) -> List<Echo> {
   claim is_permutation(result, reflections(walls, spot).map(found => found.echo))
+  claim every i in 1..result.size { result[i - 1].distance <= result[i].distance }
 
   reflections(walls, spot).map(found => found.echo).sorted_by(echo => (echo.distance, echo.side))
 }

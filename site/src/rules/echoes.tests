@@ -1,3 +1,4 @@
+import random
 import ./geometry { Point, Wall }
 
 const middle = Point { x: 500, y: 350 }
@@ -98,4 +99,42 @@ test "a path is clear just when a traced ray gets through" (cells: List<GridWall
   for index, target in walls {
     expect has_clear_path(walls, index, middle) == traced(walls, target)
   }
+}
+
+// Finds a wall's nearest place by closing in on it, and gives it as measured from the spot.
+fn nearest_place(target: Wall, spot: Point) -> (F64, F64) {
+  (x, y) = (F64(target.start.x - spot.x), F64(target.start.y - spot.y))
+  (dx, dy) = (F64(target.end.x - target.start.x), F64(target.end.y - target.start.y))
+  var low = 0.0, high = 1.0
+  for _ in 0..60 {
+    part = (low + high) / 2.0
+    is_receding = (x + part * dx) * dx + (y + part * dy) * dy > 0.0
+    if is_receding { high = part } else { low = part }
+  }
+
+  (x + low * dx, y + low * dy)
+}
+
+// Generated points lean toward the floor's edges, so these come from a seed.
+test "an echo has the distance and side of its wall's nearest place, from anywhere" (seed: u16) {
+  var rng = random.new(seed), echo_count = 0
+  while echo_count < 20 {
+    target = wall(rng.below(1001), rng.below(701), rng.below(1001), rng.below(701))
+    spot = Point { x: rng.below(1001), y: rng.below(701) }
+    [echo] = echoes([target], spot) else continue
+    echo_count += 1
+    (x, y) = nearest_place(target, spot)
+    distance = (x * x + y * y).sqrt()
+    expect (F64(echo.distance) - distance).abs() <= 0.501
+    expect (F64(echo.side) - (x / distance).asin().to_degrees()).abs() <= 0.501
+
+    // This is where the page draws the path to.
+    (drawn_x, drawn_y) = target.reach(spot)
+    expect (drawn_x - x).abs() + (drawn_y - y).abs() <= 0.001
+  }
+}
+
+test "a wall in the far corner is heard at its true distance" {
+  expect echoes([wall(1000, 690, 990, 700)], Point { x: 300, y: 0 })
+    == [Echo { distance: 983, side: 45 }]
 }
