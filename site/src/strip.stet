@@ -24,12 +24,12 @@ pub view Strip(spot: Spot) {
   >
     <Axes/>
     if @is_heard {
-      for index, echo in @compared.hidden key index {
-        <HiddenTick echo={echo} is_paired={@compared.partners[index] is not none}/>
+      for index, tick in @compared.hidden_ticks() key index {
+        <HiddenTick echo={tick.echo} is_paired={tick.is_paired}/>
       }
     }
-    for index, echo in @compared.built key index {
-      <BuiltTick echo={echo} is_paired={@is_heard and @compared.partners.has(index)}/>
+    for index, tick in @compared.built_ticks() key index {
+      <BuiltTick echo={tick.echo} is_paired={@is_heard and tick.is_paired}/>
     }
     if listening.sounding is some(click) and click.spot == spot {
       <svg key={click.id} y="-108" width={click.reach} height="216">

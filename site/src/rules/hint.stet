@@ -11,12 +11,12 @@ pub data Hint { spot: Spot, fault: Fault, echo: Echo }
 // The echoes that have no partner at one spot, with the missing ones first.
 pub fn hints_at(spot: Spot, compared: Comparison) -> List<Hint> {
   var found = List<Hint>()
-  for index, echo in compared.hidden {
-    if compared.partners[index] is none { found.push(Hint { spot, fault: :missing, echo }) }
+  for tick in compared.hidden_ticks() {
+    if not tick.is_paired { found.push(Hint { spot, fault: :missing, echo: tick.echo }) }
   }
 
-  for index, echo in compared.built {
-    if not compared.partners.has(index) { found.push(Hint { spot, fault: :stray, echo }) }
+  for tick in compared.built_ticks() {
+    if not tick.is_paired { found.push(Hint { spot, fault: :stray, echo: tick.echo }) }
   }
 
   found

@@ -1,6 +1,8 @@
 // Comparing what two rooms give back from one spot.
 import ./echoes { Echo }
 
+part proofs/pairing
+
 // Two echoes sound alike if they're within this many centimeters, and this many degrees.
 pub const distance_tolerance = 30
 pub const side_tolerance = 10
@@ -30,13 +32,16 @@ pub spec fn is_pairing(hidden: [Echo], built: [Echo], partners: [Int?]) -> Bool 
 
 pub fn pair_count(partners: [Int?]) -> Int { partners.count(partner => partner is not none) }
 
+pub spec fn is_largest_pairing(hidden: [Echo], built: [Echo], partners: [Int?]) -> Bool {
+  is_pairing(hidden, built, partners) and every rival: List<Int?> {
+    if is_pairing(hidden, built, rival) { pair_count(rival) <= pair_count(partners) }
+  }
+}
+
 // Pairs as many echoes as can be paired. Giving each its nearest partner wouldn't do, since that
 // may take the only one that suits another.
 pub fn pair_up(hidden: [Echo], built: [Echo]) -> List<Int?> {
-  claim is_pairing(hidden, built, result)
-  claim every rival: List<Int?> {
-    if is_pairing(hidden, built, rival) { pair_count(rival) <= pair_count(result) }
-  }
+  claim is_largest_pairing(hidden, built, result)
 
   best_completion(hidden, built, [])
 }
@@ -82,7 +87,13 @@ pub spec fn can_all_pair(hidden: [Echo], built: [Echo]) -> Bool {
   }
 }
 
-pub data Comparison { hidden: List<Echo>, built: List<Echo>, partners: List<Int?> }
+// Every count, tick and hint is read from `partners`.
+pub type Comparison {
+  pub readonly hidden: List<Echo>,
+  pub readonly built: List<Echo>,
+  partners: List<Int?>,
+}
+  claim is_largest_pairing(@hidden, @built, @partners)
 
 pub fn compare(hidden: [Echo], built: [Echo]) -> Comparison {
   claim result.hidden == hidden and result.built == built
@@ -91,12 +102,88 @@ pub fn compare(hidden: [Echo], built: [Echo]) -> Comparison {
   Comparison { hidden, built, partners: pair_up(hidden, built) }
 }
 
-pub fn Comparison.paired(self) -> Int { pair_count(@partners) }
+pub fn Comparison.paired(self) -> Int {
+  // That many pairs can be made, and no more.
+  claim any partners: List<Int?> {
+    is_largest_pairing(@hidden, @built, partners) and pair_count(partners) == result
+  }
+
+  claim result == @hidden_ticks().count(tick => tick.is_paired)
+  claim result == @built_ticks().count(tick => tick.is_paired)
+
+  proof partners_are_counted_once(@hidden, @built, @partners)
+  pair_count(@partners)
+}
 
 // How many of the player's echoes have no partner.
-pub fn Comparison.strays(self) -> Int { @built.size - @paired() }
+pub fn Comparison.strays(self) -> Int {
+  claim result == @built_ticks().count(tick => not tick.is_paired)
 
-pub fn Comparison.is_match(self) -> Bool { @paired() == @hidden.size and @strays() == 0 }
+  @built.size - @paired()
+}
+
+pub fn Comparison.is_match(self) -> Bool {
+  claim result == can_all_pair(@hidden, @built)
+  claim result
+    == ((every tick in @hidden_ticks() { tick.is_paired })
+      and (every tick in @built_ticks() { tick.is_paired }))
+
+  @paired() == @hidden.size and @strays() == 0
+}
+
+// An echo as the strip shows it.
+pub data Tick { echo: Echo, is_paired: Bool }
+
+pub fn Comparison.hidden_ticks(self) -> List<Tick> {
+  claim result.size == @hidden.size
+  claim every i, tick in result {
+    tick.echo == @hidden[i] and tick.is_paired == (@partners[i] is not none)
+  }
+
+  List.filled_by(@hidden.size, i => Tick { echo: @hidden[i], is_paired: @partners[i] is not none })
+}
+
+pub fn Comparison.built_ticks(self) -> List<Tick> {
+  claim result.size == @built.size
+  claim every j, tick in result {
+    tick.echo == @built[j] and tick.is_paired == @partners.has(j)
+  }
+
+  List.filled_by(@built.size, j => Tick { echo: @built[j], is_paired: @partners.has(j) })
+}
+
+// The strip never shows a pair that isn't one, or leaves two echoes apart that sound alike.
+pub proof fn ticks_never_mislead(compared: Comparison) {
+  spec hidden = compared.hidden_ticks()
+  spec built = compared.built_ticks()
+  claim every a in hidden {
+    if a.is_paired {
+      any b in built { b.is_paired and sound_alike(a.echo, b.echo) }
+    }
+  }
+
+  claim every b in built {
+    if b.is_paired {
+      any a in hidden { a.is_paired and sound_alike(a.echo, b.echo) }
+    }
+  }
+
+  claim every a in hidden {
+    every b in built {
+      a.is_paired or b.is_paired or not sound_alike(a.echo, b.echo)
+    }
+  }
+
+  prove every i in 0..hidden.size {
+    every j in 0..built.size {
+      if not hidden[i].is_paired and not built[j].is_paired {
+        not sound_alike(compared.hidden[i], compared.built[j])
+      }
+    }
+  } by {
+    leftovers_differ(compared.hidden, compared.built, compared.partners, i, j)
+  }
+}
 
 // Nobody is refused for building exactly the right thing.
 pub proof fn same_echoes_pair(heard: [Echo]) {

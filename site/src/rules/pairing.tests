@@ -38,3 +38,9 @@ test "as many echoes pair whichever room is the hidden one" (a: Crowd, b: Crowd)
   second = b.map(((far, side)) => at(200 + far * 20, side: side * 8))
   expect compare(first, second).paired() == compare(second, first).paired()
 }
+
+test "the ticks that pair needn't be the first ones, or in the same order" {
+  comparison = compare([at(100), at(200, side: 50), at(210)], [at(205), at(215, side: 50), at(400)])
+  expect comparison.hidden_ticks().map(tick => tick.is_paired) == [false, true, true]
+  expect comparison.built_ticks().map(tick => tick.is_paired) == [true, true, false]
+}

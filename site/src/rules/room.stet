@@ -21,6 +21,8 @@ pub fn Room.echoes_of(self, panels: [Panel], spot: Spot) -> List<Echo> {
 }
 
 pub fn Room.compare(self, built: [Panel], spot: Spot) -> Comparison {
+  claim result.hidden == @echoes_of(@panels, spot) and result.built == @echoes_of(built, spot)
+
   pairing.compare(@echoes_of(@panels, spot), @echoes_of(built, spot))
 }
 
