@@ -1,22 +1,22 @@
 // The hint that the player has asked for, and how it's shown on the workbench.
 import ./game
+import ./hands
 import ./listening
+import ./rules/attempt { standing }
 import ./rules/hint { Hint, bearings, hints_at }
-import ./rules/room { Spot }
 import ./strip { describe }
 
 var asked: Hint? = none
 
-live open_hints = Spot.all.flat_map(spot => hints_at(spot, listening.comparison_at(spot)))
-
 // A hint goes away once it's been dealt with, and while the player stands somewhere else.
-pub live shown = @open_hints.first_where(it => it == @asked and it.spot == listening.spot)
-pub live can_ask = not @open_hints.is_empty() and not game.current.is_lit
+pub live shown =
+  hints_at(listening.spot, listening.comparison_at(listening.spot)).first_where(it => it == @asked)
 
-// A missing echo is more use to know of than a stray, and so is one from where the player stands.
+pub live can_ask = not listening.comparisons.all(it => it.is_match()) and not game.current.is_lit
+
 pub fn ask() {
   if not @can_ask { return }
-  best = @open_hints.min_by(it => (it.fault == :stray, it.spot != listening.spot)) else return
+  best = hint.choose(game.hidden, standing(hands.layout), listening.spot) else return
   @asked = best
   game.note_help()
   listening.listen(best.spot, [if best.fault == :missing { :hidden } else { :yours }])
