@@ -1,4 +1,4 @@
-import test_tabs { BrowserTab, css, wait }
+import test_tabs { BrowserTab, css, open_blank_tab, wait }
 import ./player { FakeSpeaker, bench, drag, line_at, open_with_upright_panel }
 import ./rules/synth
 import ./speaker { Speaker }
@@ -57,4 +57,16 @@ test "a match is by ear only if the dark room's ticks were never on show" {
   drag(tab, (620.0, 200.0), (760.0, 200.0))
   tab.click("Echo strip")
   expect headline(tab).starts_with("A match, by ear alone!") == not has_peeked
+}
+
+// Only a bench that was saved by hand, or under other rules, matches while its room is dark.
+test "a bench that Undo brings back is judged like any other" {
+  tab = open_blank_tab()
+  layout = `[{"length": 500, "x": 760, "y": 350, "angle": 90}]`
+  tab.store(:local, "progress", `{"attempts": [[1, {"layout": ` + layout + `}]]}`)
+  tab.visit("/")
+  tab.press_in("Panel 1: 7.6 m across, 3.5 m down, turned 90°", "backspace")
+  expect is_dark(tab)
+  tab.click("Undo")
+  expect not is_dark(tab)
 }

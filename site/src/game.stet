@@ -1,40 +1,32 @@
 // The room that's open, and the player's saved attempt at it.
-import json { Json }
 import router
 import storage
 import extra/undo
-import ./rules/attempt { Attempt, Layout, Mark }
+import ./rules/attempt { Layout, Mark, Step }
 import ./rules/catalog { RoomNumber }
 import ./rules/panel { Panel }
-import ./rules/room { Room }
-
-data Progress { attempts: Map<Int, Attempt> = Map() }
-Progress is Json
+import ./rules/progress { Progress }
 
 // Undo mustn't take back what was done in another tab.
-live progress = storage.slot("progress", Progress {}, on.outside_change: @history.clear())
+live saved = storage.slot("progress", Progress(), on.outside_change: @history.clear())
 
-pub var number: RoomNumber = linked_room() else first_unmatched(@progress.value)
+pub var number: RoomNumber = linked_room() else first_unmatched(@saved.value)
 pub var history = undo.History<Layout>.new()
 
 pub live hidden = catalog.room(@number)
-pub live current = attempt_at(@progress.value, @number, @hidden)
+pub live current = @saved.value.attempt_at(@number, @hidden)
 
 fn linked_room() -> RoomNumber? { RoomNumber.of(try (try router.query("room")).to_int()) }
 
-fn first_unmatched(saved: Progress) -> RoomNumber {
+fn first_unmatched(so_far: Progress) -> RoomNumber {
   for room_number in 1..catalog.last_number {
-    if mark_in(saved, room_number) == :unmatched { return room_number }
+    if so_far.mark_at(room_number) == :unmatched { return room_number }
   }
 
   catalog.last_number
 }
 
-fn mark_in(saved: Progress, room_number: Int) -> Mark {
-  saved.attempts.get(room_number)?.mark else :unmatched
-}
-
-pub fn mark_of(room_number: Int) -> Mark { mark_in(@progress.value, room_number) }
+pub fn mark_of(room_number: Int) -> Mark { @saved.value.mark_at(room_number) }
 
 // The address always names the room, so it can be reloaded or sent to a friend.
 task show_number_in_address {
@@ -49,26 +41,14 @@ pub fn open(room_number: RoomNumber) {
 }
 
 pub fn start_over() {
-  var changed = copy @current
-  changed.start_over()
-  save(changed)
+  record(:start_over)
   @history.clear()
 }
 
-fn attempt_at(saved: Progress, room_number: Int, its_room: Room) -> Attempt {
-  if saved.attempts.get(room_number) is some(found) and found.suits(its_room) { return found }
-  Attempt(its_room)
-}
-
-fn save(changed: Attempt) {
-  room_number = @number
-  @progress.change(it => it.attempts[room_number] = copy changed)
-}
-
-fn arrange(layout: Layout) {
-  var changed = copy @current
-  changed.arrange(@hidden, layout)
-  save(changed)
+// The step is taken on what's saved now, which another tab may have changed unheard.
+fn record(step: Step) {
+  (room_number, its_room) = (@number, @hidden)
+  @saved.change(it => it.record(room_number, its_room, step))
 }
 
 // Stands a panel on the floor, or puts it in the rack, as a step that can be undone.
@@ -77,21 +57,17 @@ pub fn set_panel(index: Int, placed: Panel?) {
   if layout[index] == placed { return }
   @history.record(layout)
   layout[index] = placed
-  arrange(layout)
+  record(:arrange(layout))
 }
 
-pub fn note_help() {
-  var changed = copy @current
-  changed.note_help()
-  save(changed)
-}
+pub fn note_help() { record(:note_help) }
 
 pub fn step_back() {
   var layout = copy @current.layout
-  if @history.undo(edit layout) { arrange(layout) }
+  if @history.undo(edit layout) { record(:arrange(layout)) }
 }
 
 pub fn step_forward() {
   var layout = copy @current.layout
-  if @history.redo(edit layout) { arrange(layout) }
+  if @history.redo(edit layout) { record(:arrange(layout)) }
 }

@@ -1,7 +1,7 @@
 import json
 import test_tabs { BrowserTab, css, open_blank_tab, open_tab }
 import ./rules/panel { Panel }
-import ./player { drag, open_with_upright_panel }
+import ./player { drag, line_at, open_with_upright_panel }
 
 with test_tabs
 
@@ -53,4 +53,15 @@ test "when nothing is missing, a hint finds the stray and the spot that has it" 
   expect caption(tab)
     == "From A you have an echo too many, at 4.8 m, 90° to the right. Move that panel, or block it."
   expect tab.name_of(css(".sounding")) == "Your room from A" and tab.count(css(".hint")) == 0
+}
+
+test "a hint counts as help, and leaves the bench alone, even when nothing can be saved" {
+  tab = open_with_upright_panel()
+  tab.click("Echo strip")
+  tab.set_storage_full(true)
+  drag(tab, (620.0, 200.0), (660.0, 200.0))
+  tab.click("Hint")
+  expect line_at(tab, ".board") == "660,100 660,600"
+  drag(tab, (660.0, 200.0), (760.0, 200.0))
+  expect tab.is_visible("Room 1, matched")
 }

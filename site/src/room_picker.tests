@@ -104,3 +104,12 @@ test "a bench that was saved in a grown room can be finished later" {
   expect tab.is_visible("Room 12, matched")
   expect line_at(tab, ".hidden-wall[x1='301']") == "301,127 599,153"
 }
+
+test "a tab that slept through a match doesn't take it back with its next move" {
+  tab = open_tab("/")
+  tab.click("Panel 1")
+  matched = `{"attempts": [[1, {"layout": [null], "had_help": true, "mark": "matched"}]]}`
+  tab.store(:local, "progress", matched, is_heard: false)
+  tab.click("Turn right")
+  expect tab.is_visible("Room 1, matched") and line_at(tab, ".board") == "251,158 749,202"
+}

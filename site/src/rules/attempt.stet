@@ -7,7 +7,11 @@ import ./room { Room }
 // rack, where it makes no echo.
 pub type Layout = List<Panel?>
 
-pub fn standing(layout: [Panel?]) -> List<Panel> { layout.filter_map(slot => slot) }
+pub fn standing(layout: [Panel?]) -> List<Panel> {
+  claim every panel: Panel { result.has(panel) == layout.has(panel) }
+
+  layout.filter_map(slot => slot)
+}
 
 pub type Mark = unmatched | matched | matched_by_ear
 pub Mark is Json
@@ -29,16 +33,76 @@ pub fn Attempt.new(room: Room) -> Attempt {
 }
 
 // A saved attempt may have been edited by hand, or made when the room had other walls.
-pub fn Attempt.suits(self, room: Room) -> Bool {
-  if @layout.size != room.panels.size { return false }
-  for index, slot in @layout {
+pub fn Attempt.suits(self, room: Room) -> Bool { has_panels_of(@layout, room) }
+
+fn has_panels_of(layout: [Panel?], room: Room) -> Bool {
+  claim result
+    == (layout.size == room.panels.size and every index, slot in layout {
+      if slot is some(panel) { panel.length == room.panels[index].length }
+    })
+
+  if layout.size != room.panels.size { return false }
+  for index, slot in layout {
     if slot is some(panel) and panel.length != room.panels[index].length { return false }
   }
 
   true
 }
 
-pub fn Attempt.arrange(edit self, room: Room, take layout: Layout) {
+pub type Step = arrange(Layout) | note_help | start_over
+
+pub fn Step.suits(self, room: Room) -> Bool {
+  if self is :arrange(layout) { has_panels_of(layout, room) } else { true }
+}
+
+// This is the only way for another file to change an attempt.
+pub fn Attempt.after(self, room: Room, step: Step) -> Attempt {
+  claim match step {
+    :arrange(layout) => result.layout == layout
+      and result.had_help == @had_help
+      and result.is_lit == (@is_lit or room.accepts(standing(layout)))
+    :note_help => result == Attempt { ..self, had_help: true }
+    :start_over => not result.is_lit
+      and not result.had_help
+      and every slot in result.layout { slot is none }
+  }
+
+  // The rest are owed by any step that's added, too.
+  claim if @suits(room) and step.suits(room) { result.suits(room) }
+
+  // No move goes unjudged, and nothing but a match lights a room or earns a mark.
+  claim if result.layout != @layout
+      and step != :start_over
+      and room.accepts(standing(result.layout)) {
+    result.is_lit
+  }
+
+  claim if (result.is_lit and not @is_lit) or result.mark != @mark {
+    room.accepts(standing(result.layout)) and result.mark != :unmatched
+  }
+
+  // Only starting over darkens a room or forgets the help, and nothing takes a mark away.
+  claim if (@is_lit and not result.is_lit) or (@had_help and not result.had_help) {
+    step == :start_over
+  }
+
+  claim Int(result.mark) >= Int(@mark)
+
+  // A new match is by ear if there's been no help, and never if there has.
+  claim if result.is_lit and not @is_lit and not @had_help { result.mark == :matched_by_ear }
+  claim if @had_help and result.mark == :matched_by_ear { @mark == :matched_by_ear }
+
+  var changed = copy self
+  match step {
+    :arrange(layout) => changed.arrange(room, layout)
+    :note_help => changed.note_help()
+    :start_over => changed.start_over()
+  }
+
+  changed
+}
+
+fn Attempt.arrange(edit self, room: Room, take layout: Layout) {
   claim @layout == layout and @had_help == old @had_help
 
   // A match lights the room, and nothing else does. It then stays lit.
@@ -59,13 +123,13 @@ pub fn Attempt.arrange(edit self, room: Room, take layout: Layout) {
 }
 
 // The player has seen the hidden room's ticks, or a hint.
-pub fn Attempt.note_help(edit self) {
+fn Attempt.note_help(edit self) {
   claim identical(self, Attempt { ..old self, had_help: true })
 
   @had_help = true
 }
 
-pub fn Attempt.start_over(edit self) {
+fn Attempt.start_over(edit self) {
   claim not @is_lit and not @had_help and @mark == old @mark
   claim @layout.size == old @layout.size and every slot in @layout { slot is none }
 

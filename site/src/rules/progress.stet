@@ -1,0 +1,30 @@
+// The player's attempts at all the rooms, and the one way to change them.
+import json { Json }
+import ./attempt { Attempt, Mark, Step }
+import ./room { Room }
+
+pub type Progress { attempts: Map<Int, Attempt> = Map() }
+pub Progress is Json
+
+pub fn Progress.new() -> Progress { Progress {} }
+
+pub fn Progress.mark_at(self, number: Int) -> Mark { @attempts.get(number)?.mark else :unmatched }
+
+// An attempt that doesn't suit its room is set aside.
+pub fn Progress.attempt_at(self, number: Int, room: Room) -> Attempt {
+  claim result.suits(room)
+
+  if @attempts.get(number) is some(found) and found.suits(room) { return found }
+  Attempt(room)
+}
+
+pub fn Progress.record(edit self, number: Int, room: Room, step: Step) {
+  require step.suits(room)
+  claim @attempt_at(number, room) == (old self).attempt_at(number, room).after(room, step)
+  claim @mark_at(number) == @attempt_at(number, room).mark
+  claim every other: Int {
+    other == number or @attempts.get(other) == (old @attempts).get(other)
+  }
+
+  @attempts[number] = @attempt_at(number, room).after(room, step)
+}
