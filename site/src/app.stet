@@ -5,10 +5,14 @@ import ./dark_room { DarkRoom }
 import ./game
 import ./headline { Headline }
 import ./help { Help }
+import ./hints
 import ./keys
 import ./listening
 import ./room_picker { RoomPicker }
+import ./rules/aids
 import ./rules/attempt { Attempt }
+import ./rules/hint
+import ./rules/pairing { Comparison }
 import ./rules/progress { Progress }
 import ./speaker { Speaker, WebAudio }
 import ./stations { Stations }
@@ -20,6 +24,12 @@ with Speaker = WebAudio {}
 // Whatever changes a bench goes through Progress.record, which is proved to judge it.
 claim never uses Attempt.after except [Progress.record]
 claim never uses Storage.set except [game.record, listening.set_strip]
+
+// Ticks and hints come only by way of aids, which is proved to hold them back until the help has
+// been noted. `hints.ask` keeps its hint to itself, and `hints.shown` is the way to see it.
+claim never uses Comparison.hidden_ticks except [aids.ticks_on_show, aids.hint_on_show, hint.choose]
+claim never uses Comparison.built_ticks except [aids.ticks_on_show, aids.hint_on_show, hint.choose]
+claim never uses hint.choose except [hints.ask]
 
 view Page() {
   <main class="game dark" on.keydown={keys.press(event)}>

@@ -2,15 +2,15 @@
 import ./game
 import ./hands
 import ./listening
+import ./rules/aids
 import ./rules/attempt { standing }
-import ./rules/hint { Hint, bearings, hints_at }
+import ./rules/hint { Hint, bearings }
 import ./strip { describe }
 
 var asked: Hint? = none
 
-// A hint goes away once it's been dealt with, and while the player stands somewhere else.
 pub live shown =
-  hints_at(listening.spot, listening.comparison_at(listening.spot)).first_where(it => it == @asked)
+  aids.hint_on_show(game.current, listening.comparison_at(listening.spot), listening.spot, @asked)
 
 pub live can_ask = not listening.comparisons.all(it => it.is_match()) and not game.current.is_lit
 

@@ -65,3 +65,14 @@ test "a hint counts as help, and leaves the bench alone, even when nothing can b
   drag(tab, (660.0, 200.0), (760.0, 200.0))
   expect tab.is_visible("Room 1, matched")
 }
+
+test "starting over in another tab takes the hint away too, since it forgets the help" {
+  tab = open_tab("/")
+  tab.click("Echo strip")
+  tab.press("h")
+  expect tab.count(css(".hint")) == 1
+  other = open_tab("/")
+  other.click("Start over")
+  other.click("Clear the bench")
+  expect tab.count(css(".hint")) == 0 and caption(tab) == ""
+}

@@ -58,6 +58,9 @@ task note_ticks_seen {
   game.note_help()
 }
 
+// The strip also makes the counts follow each move, so they rely on that too.
+tested claim if @shows_strip and @has_begun { game.current.had_help or game.current.is_lit }
+
 pub fn click_in(source: Source) -> Click? {
   if @sounding is some(click) and click.source == source { click } else { none }
 }

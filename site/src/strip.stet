@@ -1,7 +1,9 @@
 // One spot's echoes, as ticks. The drawing's units are the echoes' own: centimeters across, and
 // degrees down from the left ear to the right.
 import ./floor { meters }
+import ./game
 import ./listening
+import ./rules/aids
 import ./rules/echoes { Echo }
 import ./rules/pairing { distance_tolerance, side_tolerance }
 import ./rules/room { Spot }
@@ -13,8 +15,8 @@ pub const longest = 830
 const tick_reach = 17
 
 pub view Strip(spot: Spot) {
-  live compared = listening.comparison_at(spot)
-  live is_heard = listening.has_heard(spot)
+  live ticks =
+    aids.ticks_on_show(game.current, listening.comparison_at(spot), listening.has_heard(spot))
 
   <svg
     class="strip"
@@ -23,13 +25,11 @@ pub view Strip(spot: Spot) {
     aria-label="Echo strip for {spot.letter}"
   >
     <Axes/>
-    if @is_heard {
-      for index, tick in @compared.hidden_ticks() key index {
-        <HiddenTick echo={tick.echo} is_paired={tick.is_paired}/>
-      }
+    for index, tick in @ticks.hidden key index {
+      <HiddenTick echo={tick.echo} is_paired={tick.is_paired}/>
     }
-    for index, tick in @compared.built_ticks() key index {
-      <BuiltTick echo={tick.echo} is_paired={@is_heard and tick.is_paired}/>
+    for index, tick in @ticks.built key index {
+      <BuiltTick echo={tick.echo} is_paired={tick.is_paired}/>
     }
     if listening.sounding is some(click) and click.spot == spot {
       <svg key={click.id} y="-108" width={click.reach} height="216">
