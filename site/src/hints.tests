@@ -36,6 +36,10 @@ test "starting over takes a hint away" {
   tab.click("Start over")
   tab.click("Clear the bench")
   expect tab.count(css(".hint")) == 0
+
+  // Nor does it come back when the ticks count as help.
+  tab.click("Dark room from A")
+  expect tab.count(css(".tick")) == 1 and tab.count(css(".hint")) == 0
 }
 
 test "when nothing is missing, a hint finds the stray and the spot that has it" {
@@ -75,4 +79,14 @@ test "starting over in another tab takes the hint away too, since it forgets the
   other.click("Start over")
   other.click("Clear the bench")
   expect tab.count(css(".hint")) == 0 and caption(tab) == ""
+}
+
+test "a lit room gives no hint, so a match by ear stays one" {
+  tab = open_with_upright_panel()
+  drag(tab, (620.0, 200.0), (760.0, 200.0))
+  tab.click("Put away")
+  tab.press("h")
+  expect tab.count(css(".hint")) == 0
+  tab.click("Undo")
+  expect tab.has_text(css(".headline"), "A match, by ear alone!")
 }

@@ -58,3 +58,11 @@ test "letters pick the spot and the room to click in" {
   press_all(tab, "b y d")
   expect tab.name_of(css(".sounding")) == "Dark room from B"
 }
+
+test "R switches Repeat on and off" {
+  tab = open_tab("/")
+  tab.press("r")
+  expect tab.is_checked("Repeat")
+  tab.press("r")
+  expect not tab.is_checked("Repeat")
+}

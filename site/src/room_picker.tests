@@ -113,3 +113,12 @@ test "a tab that slept through a match doesn't take it back with its next move" 
   tab.click("Turn right")
   expect tab.is_visible("Room 1, matched") and line_at(tab, ".board") == "251,158 749,202"
 }
+
+test "the last room leads on to the first" {
+  tab = open_blank_tab()
+  attempt = `{"layout": [null, null, null, null, null], "is_lit": true, "mark": "matched"}`
+  tab.store(:local, "progress", `{"attempts": [[999, ` + attempt + `]]}`)
+  tab.visit("/?room=999")
+  tab.click("Next room")
+  expect title(tab) == "1. One wall"
+}

@@ -82,3 +82,29 @@ test "with several echoes, it's the ones that pair that turn green" with test_ta
   )
   expect box == ["-30", "-10", "60", "20"]
 }
+
+test "pairs and strays are counted apart, at each spot" with test_tabs {
+  tab = open_tab("/?room=2")
+
+  // Panel 2 is put just short of the wall ahead. Panel 1 goes 3.2 m behind A, where there's no
+  // wall.
+  for key in ("a b c 2 up up 1" + " down".repeat(50)).words() { tab.press(key) }
+  expect tallies(tab) == List.filled(3, "1 of 2 echoes paired · 1 stray")
+  expect tick(tab, "#station-a .yours.paired").0 == "translate(230 0)"
+  expect tick(tab, "#station-a .yours:not(.paired)").0 == "translate(320 0)"
+
+  // From C the stray is the sooner of the two.
+  expect tick(tab, "#station-c .yours.paired").0 == "translate(330 0)"
+  expect tick(tab, "#station-c .yours:not(.paired)").0 == "translate(220 0)"
+  expect tick(tab, "#station-c .hidden:not(.paired)").0 == "translate(260 -90)"
+}
+
+test "what was heard before starting over doesn't earn a count" with test_tabs {
+  tab = open_tab("/")
+  tab.click("Echo strip")
+  tab.click("Your room from A")
+  tab.click("Start over")
+  tab.click("Clear the bench")
+  tab.click("Dark room from A")
+  expect tallies(tab)[0] == "Listen to your room to compare"
+}

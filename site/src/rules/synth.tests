@@ -15,6 +15,28 @@ test "a click is followed by each echo, at 233 ms a meter and in the ear on its 
   ]
 }
 
+type Gap = Int where 40 <= it <= 130
+
+test "all six of a full room's echoes are heard, each on time and on its side" (
+  walls: [(Gap, Side); 6],
+) {
+  var echoes = List<Echo>(), distance = 0
+  for (gap, side) in walls {
+    distance += gap
+    echoes.push(Echo { distance, side })
+  }
+
+  heard = clicks_in(click_and_echoes(echoes))[1..]
+  expect heard.size == 6
+  for index, echo in echoes {
+    // Sound goes 343 m a second, there and back, and is slowed 40 times.
+    expect (heard[index].ms - echo.distance * 800 / 343).abs() <= 1
+    if echo.side < 0 { expect heard[index].percent_right < 50 }
+    if echo.side > 0 { expect heard[index].percent_right > 50 }
+    if echo.side == 0 { expect heard[index].percent_right == 50 }
+  }
+}
+
 test "with no walls there's only the click" {
   expect clicks_in(click_and_echoes([])) == [Heard { ms: 0, percent_right: 50 }]
 }
