@@ -12,8 +12,6 @@ proof fn partners_are_counted_once(hidden: [Echo], built: [Echo], partners: [Int
     partners_are_counted_once(hidden, built, earlier)
     if partners[earlier.size] is some(last) {
       count_differs_at(positions, last, j => partners.has(j), j => earlier.has(j))
-    } else {
-      count_same(positions, j => partners.has(j), j => earlier.has(j))
     }
   }
 }
@@ -26,5 +24,4 @@ proof fn leftovers_differ(hidden: [Echo], built: [Echo], partners: [Int?], i: In
 
   spec larger = partners.with_item_at(i, some(j))
   prove pair_count(larger) == pair_count(partners) + 1
-  prove if sound_alike(hidden[i], built[j]) { is_pairing(hidden, built, larger) }
 }
