@@ -6,6 +6,7 @@ It's written in Stet, whose pages are experimental. It has been tried only in Ch
 
     stet run --watch    # serves it at http://127.0.0.1:8080
     stet test           # checks the code and runs its tests
+    stet test --scripts # also listens to the built page, which needs Python 3 and Chromium
     stet prove          # proves its claims
     stet release        # writes the site to site/dist
 
@@ -23,30 +24,57 @@ The **echo strip** shows each echo as a tick, and **Hint** marks where one could
 - A room matches if no echo of either room is left over, at any spot. Its shape doesn't matter, and nor do panels that nobody hears.
 - A match is judged when a panel is set down, and not during a drag. The room then stays lit until you start it over.
 - With the strip off, a spot's pairs are counted only once you've heard both rooms from it as they stand.
+- A match is by ear if neither the dark room's ticks nor a hint has been on show since the room was last started over, in any tab. A room keeps its best mark.
+- A room's number always gives the same spots and walls, since links and saved benches rely on that.
 
 ## What's proved
 
 These hold for every input to the functions in site/src/rules.
 
-- No wall gives a spot two echoes. A wall that echoes faces the spot and isn't blocked. Every such wall is heard, or shares its path with one that is.
-- Measured along and across a path, a wall blocks it just when one of the wall's points is on it. Taking those measurements, and deciding that a wall faces a spot or shares a path, are only tested.
+**Echoes.** These are stated of exact places on the floor, in places.stet, which shares no arithmetic with the code.
+
+- A wall echoes only if some place on it faces the spot squarely, and no place on any wall lies on the path short of it.
+- Every such path is heard, and only once, even where panels overlap. No wall gives a spot two echoes.
+- The proof stops at which walls echo. Each echo's distance and side are only tested, and so is turning a panel's middle and angle into its two ends.
+
+**Comparing.**
+
 - A pairing is one to one, its pairs are within 30 cm and 10°, and no other pairing has more pairs.
+- The counts of pairs and strays, and both rooms' paired ticks, all come from one such pairing. A paired tick has one like it in the other room, and two unpaired ticks from different rooms never sound alike.
+- A hint can be found for every bench that isn't a match, and names an echo that this pairing leaves over. Which of those it names is only tested.
 - A room is accepted just when all the echoes can be paired at all three spots. An exact copy is always accepted.
 - A panel is always wholly on the floor, and can be put wherever a hidden wall can stand.
-- Arranging the panels lights a dark room just when they're accepted. It earns a match by ear just when no help has been noted. Noting the help is only tested.
+
+**Progress and help.**
+
+- Changing the bench lights a dark room just when the panels are accepted. Starting over isn't judged, so a test shows that no room is matched by an empty floor.
+- A new match is by ear if no help has been noted, and never if some has. Only starting over darkens a room or forgets the help. No step lowers a mark, or changes another room's attempt.
+- The dark room's ticks, and which ticks pair, are held back until help has been noted or the room is lit. A hint is held back until help has been noted.
+
+**The page's handlers.** The compiler checks the claims in app.stet for every handler, action and task, including any that's added later.
+
+- Nothing but `game.record` saves progress, and the bench is read from what it saves. So a drag, a key, Undo and Redo all get the judging above. That it's given the open room and the right step is only tested.
+- Ticks and hints are made only by the functions that hold them back, and by `hints.ask`, which keeps its hint in a private var. That they're given the open room's attempt is only tested.
+- No claim says what a view draws. One could still draw the dark room's echoes or walls directly, and only tests look for that.
+
+## What's checked as it runs
+
+- A saved panel that's off the floor makes the saved progress unreadable, so the page starts afresh. A saved attempt with the wrong panels for its room is set aside, and a move that would make one is refused.
+- The rest of a saved attempt is trusted. One that was edited by hand isn't judged until its next move.
 
 ## What's only tested
 
-- Which paths are clear, against a separate ray tracer, and each echo's distance and side, against worked answers.
-- That all 999 rooms are fair: every wall can be heard, and each spot's echoes are at least 40 cm apart.
-- The sound. Tests find the clicks in the samples that the page plays, and check their timing and balance. That Web Audio gets the left and right the correct way round was checked by hand. Nobody has yet judged the sound by ear.
-- All that the page draws and does: the ticks, counts, paths, hints and overlay, dragging by mouse and finger, interrupted drags, the keys, undo, saving, and two tabs at once.
+- Each echo's distance and side, against worked answers and a separate search for the wall's nearest place. Which paths are clear is also tested, against a ray tracer.
+- That all 999 rooms are fair: every wall can be heard, and each spot's echoes are at least 40 cm apart. A fingerprint pins every room's name, spots and panels.
+- The sound. Tests find the clicks in the samples, and check their timing and balance. test/sound.py plays the built page in Chromium, with Web Audio's output going to a recording, and checks what each ear gets. No test reaches a real sound device, and nobody has yet judged the sound by ear.
+- That the help does get noted, so that ticks and hints appear, and that the strip's live counts never show without it. Random games in two tabs check the lighting and the marks against what was on the screens.
+- All else that the page draws and does: the ticks, counts, paths, hints and overlay, dragging by mouse and finger, interrupted drags, the keys, undo, saving, and two tabs at once.
 
 The hidden walls aren't drawn until a match, but they're in the page's code for anyone who looks. If two tabs save within a few milliseconds, one move may be lost.
 
 ## The code
 
-site/src/rules has no vars or views. Read it in the order geometry, echoes, pairing, room and attempt. Above it, game, hands and listening hold the page's state, speaker is the one file that touches Web Audio, and most of the rest are views, each beside its styles and tests. Changing how rooms are grown changes the room behind each link, so a test pins one.
+site/src/rules has no vars or views. Read it in the order places, geometry, echoes, pairing, room, attempt, progress and aids. The longer proofs are in its folder proofs. Above the rules, game, hands and listening hold the page's state, speaker is the one file that touches Web Audio, and most of the rest are views, each beside its styles and tests. Changing how rooms are grown changes the room behind each link, so a test pins them all.
 
 The page uses Stet's look, icons, dialog, tooltips, shortcuts and extra/undo. It leaves these parts:
 
