@@ -45,10 +45,14 @@ pub fn start_over() {
   @history.clear()
 }
 
-// The step is taken on what's saved now, which another tab may have changed unheard.
+// The step is taken on what's saved now, which another tab may have changed unheard. If that tab
+// started over, the help that's still on show in this one has to be noted again.
 fn record(step: Step) {
-  (room_number, its_room) = (@number, @hidden)
-  @saved.change(it => it.record(room_number, its_room, step))
+  (room_number, its_room, had_help) = (@number, @hidden, @current.had_help)
+  @saved.change(it => {
+    if had_help { it.record(room_number, its_room, :note_help) }
+    it.record(room_number, its_room, step)
+  })
 }
 
 // Stands a panel on the floor, or puts it in the rack, as a step that can be undone.

@@ -90,3 +90,12 @@ test "a lit room gives no hint, so a match by ear stays one" {
   tab.click("Undo")
   expect tab.has_text(css(".headline"), "A match, by ear alone!")
 }
+
+test "a hint still counts in a tab that slept while another started over" {
+  tab = open_with_upright_panel()
+  tab.click("Echo strip")
+  tab.click("Hint")
+  tab.store(:local, "progress", `{"attempts": [[1, {"layout": [null]}]]}`, is_heard: false)
+  drag(tab, (620.0, 200.0), (760.0, 200.0))
+  expect tab.is_visible("Room 1, matched")
+}
