@@ -76,3 +76,19 @@ test "a room is lit just when it's been matched, and by ear just when no help wa
     model.look(tabs)
   }
 }
+
+const both_out = """
+  \{"attempts": [[2, \{"layout": [
+    \{"length": 500, "x": 500, "y": 180, "angle": 0},
+    \{"length": 500, "x": 470, "y": 100, "angle": 0}
+  ]}]]}
+  """
+
+test "a tab that slept while another stood a panel leaves that panel standing"
+    with test_tabs, Speaker = FakeSpeaker {} {
+  tab = open_tab("/?room=2")
+  tab.press("1")
+  tab.store(:local, "progress", both_out, is_heard: false)
+  tab.press(each("up", "ctrl+z"))
+  expect tab.count("Panel 2: 4.7 m across, 1.0 m down, turned 0°") == 1
+}
