@@ -1,7 +1,11 @@
 // Plays the first room in two tabs, against a model that knows only what's on their screens.
+import json
 import random
 import test_tabs { BrowserTab, css, open_tab }
 import ./player { FakeSpeaker }
+import ./rules/attempt { Layout }
+import ./rules/panel { Panel }
+import ./rules/tour
 import ./speaker { Speaker }
 
 type Move = toward | away | undo | redo | listen | strip | hint | start_over | reload
@@ -91,4 +95,41 @@ test "a tab that slept while another stood a panel leaves that panel standing"
   tab.store(:local, "progress", both_out, is_heard: false)
   tab.press(each("up", "ctrl+z"))
   expect tab.count("Panel 2: 4.7 m across, 1.0 m down, turned 0°") == 1
+}
+
+const askew = tour.rooms[4]
+
+fn saved_bench(tab: BrowserTab) -> Layout {
+  text = tab.stored(:local, "progress") else panic("nothing is saved")
+  json.decode<Progress>(text).attempt_at(5, askew).layout
+}
+
+test "in a tab that slept, a move changes only its own panel, and Undo and Redo change none"
+    with test_tabs, Speaker = FakeSpeaker {} {
+  var rng = random.new(each(0..4))
+  key = each("up", "e", "backspace", "ctrl+z", "ctrl+shift+z")
+  moved = rng.below(4)
+  tab = open_tab("/?room=5")
+  for step in ["{rng.below(4) + 1}", "{moved + 1}", "down", "down", "ctrl+z"] { tab.press(step) }
+
+  var theirs: Layout = []
+  for panel in askew.panels {
+    placed = Panel.near(panel.length, rng.below(1000), rng.below(700), rng.below(180))
+    theirs.push(if rng.below(4) > 0 { placed } else { none })
+  }
+
+  text = `{"attempts": [[5, {"layout": ` + json.encode(theirs) + `}]]}`
+  tab.store(:local, "progress", text, is_heard: false)
+  tab.press(key)
+
+  var expected = copy theirs
+  (length, y) = (askew.panels[moved].length, 190 - 30 * moved)
+  match key {
+    "up" => expected[moved] = Panel.near(length, 500, y - 10, 0)
+    "e" => expected[moved] = Panel.near(length, 500, y, 5)
+    "backspace" => expected[moved] = none
+    else => {}
+  }
+
+  expect saved_bench(tab) == expected
 }
