@@ -25,6 +25,7 @@ The **echo strip** shows each echo as a tick, and **Hint** marks where one could
 - A match is judged when a panel is set down, and not during a drag. The room then stays lit until you start it over.
 - With the strip off, a spot's pairs are counted only once you've heard both rooms from it as they stand.
 - A match is by ear if neither the dark room's ticks nor a hint has been on show since the room was last started over, in any tab. A room keeps its best mark.
+- In a tab that has missed another's saves, a move changes only its own panel, and Undo and Redo leave the newer bench alone.
 - A room's number always gives the same spots and walls, since links and saved benches rely on that.
 
 ## What's proved
@@ -48,6 +49,7 @@ These hold for every input to the functions in site/src/rules.
 **Progress and help.**
 
 - Changing the bench lights a dark room just when the panels are accepted. Starting over isn't judged, so a test shows that no room is matched by an empty floor.
+- A move changes its own panel and no other. Undo and Redo replace only the bench that they expect.
 - A new match is by ear if no help has been noted, and never if some has. Only starting over darkens a room or forgets the help. No step lowers a mark, or changes another room's attempt.
 - The dark room's ticks, and which ticks pair, are held back until help has been noted or the room is lit. A hint is held back until help has been noted.
 

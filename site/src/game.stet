@@ -57,21 +57,19 @@ fn record(step: Step) {
 
 // Stands a panel on the floor, or puts it in the rack, as a step that can be undone.
 pub fn set_panel(index: Int, placed: Panel?) {
-  var layout = copy @current.layout
-  if layout[index] == placed { return }
-  @history.record(layout)
-  layout[index] = placed
-  record(:arrange(layout))
+  if @current.layout[index] == placed { return }
+  @history.record(@current.layout)
+  record(:place(index, placed))
 }
 
 pub fn note_help() { record(:note_help) }
 
 pub fn step_back() {
   var layout = copy @current.layout
-  if @history.undo(edit layout) { record(:arrange(layout)) }
+  if @history.undo(edit layout) { record(:restore(@current.layout, layout)) }
 }
 
 pub fn step_forward() {
   var layout = copy @current.layout
-  if @history.redo(edit layout) { record(:arrange(layout)) }
+  if @history.redo(edit layout) { record(:restore(@current.layout, layout)) }
 }

@@ -49,18 +49,37 @@ fn has_panels_of(layout: [Panel?], room: Room) -> Bool {
   true
 }
 
-pub type Step = arrange(Layout) | note_help | start_over
+// Another tab may have changed the bench since the player saw it. So a move names just its own
+// panel, and Undo and Redo, which restore a whole bench, say which one they expect to replace.
+pub type Step =
+  | place(index: Int, placed: Panel?)
+  | restore(seen: Layout, wanted: Layout)
+  | note_help
+  | start_over
 
 pub fn Step.suits(self, room: Room) -> Bool {
-  if self is :arrange(layout) { has_panels_of(layout, room) } else { true }
+  match self {
+    :place(index, placed) => 0 <= index < room.panels.size
+      and (placed is none or placed?.length == room.panels[index].length)
+    :restore(_, wanted) => has_panels_of(wanted, room)
+    :note_help | :start_over => true
+  }
 }
 
 // This is the only way for another file to change an attempt.
 pub fn Attempt.after(self, room: Room, step: Step) -> Attempt {
+  require @suits(room) and step.suits(room)
+  spec is_judged = result.had_help == @had_help
+    and result.is_lit == (@is_lit or room.accepts(standing(result.layout)))
   claim match step {
-    :arrange(layout) => result.layout == layout
-      and result.had_help == @had_help
-      and result.is_lit == (@is_lit or room.accepts(standing(layout)))
+    :place(index, placed) => is_judged and every i, slot in result.layout {
+      slot == if i == index { placed } else { @layout[i] }
+    }
+    :restore(seen, wanted) => if seen == @layout {
+      is_judged and result.layout == wanted
+    } else {
+      result == self
+    }
     :note_help => result == Attempt { ..self, had_help: true }
     :start_over => not result.is_lit
       and not result.had_help
@@ -68,7 +87,7 @@ pub fn Attempt.after(self, room: Room, step: Step) -> Attempt {
   }
 
   // The rest are owed by any step that's added, too.
-  claim if @suits(room) and step.suits(room) { result.suits(room) }
+  claim result.suits(room)
 
   // No move goes unjudged, and nothing but a match lights a room or earns a mark.
   claim if result.layout != @layout
@@ -94,7 +113,12 @@ pub fn Attempt.after(self, room: Room, step: Step) -> Attempt {
 
   var changed = copy self
   match step {
-    :arrange(layout) => changed.arrange(room, layout)
+    :place(index, placed) => {
+      var layout = copy @layout
+      layout[index] = placed
+      changed.arrange(room, layout)
+    }
+    :restore(seen, wanted) => if seen == @layout { changed.arrange(room, wanted) }
     :note_help => changed.note_help()
     :start_over => changed.start_over()
   }
