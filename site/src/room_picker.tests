@@ -122,3 +122,12 @@ test "the last room leads on to the first" {
   tab.click("Next room")
   expect title(tab) == "1. One wall"
 }
+
+test "a room whose saved bench is set aside keeps its mark" with Speaker = FakeSpeaker {} {
+  tab = open_blank_tab()
+  attempt = `{"layout": [null, null], "mark": "matched_by_ear"}`
+  tab.store(:local, "progress", `{"attempts": [[1, ` + attempt + `]]}`)
+  tab.visit("/?room=1")
+  tab.click("Panel 1")
+  expect tab.name_of(css("nav [aria-current]")) == "Room 1, matched by ear"
+}
