@@ -22,6 +22,9 @@ pub fn Progress.record(edit self, number: Int, room: Room, step: Step) {
   require step.suits(room)
   claim @attempt_at(number, room) == (old self).attempt_at(number, room).after(room, step)
   claim @mark_at(number) == @attempt_at(number, room).mark
+
+  // Whatever was saved, playing never costs the player a match that they've made.
+  claim every any_room: Int { Int(@mark_at(any_room)) >= Int((old self).mark_at(any_room)) }
   claim every other: Int {
     other == number or @attempts.get(other) == (old @attempts).get(other)
   }
