@@ -26,10 +26,11 @@ pub type Attempt {
 
 pub Attempt is Json
 
-pub fn Attempt.new(room: Room) -> Attempt {
-  claim not result.is_lit and result.mark == :unmatched
+pub fn Attempt.new(room: Room, mark: Mark = :unmatched) -> Attempt {
+  claim not result.is_lit and not result.had_help and result.mark == mark
+  claim every slot in result.layout { slot is none }
 
-  Attempt { layout: room.panels.map(_ => none) }
+  Attempt { layout: room.panels.map(_ => none), mark }
 }
 
 // A saved attempt may have been edited by hand, or made when the room had other walls.

@@ -10,24 +10,23 @@ pub fn Progress.new() -> Progress { Progress {} }
 
 pub fn Progress.mark_at(self, number: Int) -> Mark { @attempts.get(number)?.mark else :unmatched }
 
-// An attempt that doesn't suit its room is set aside.
+// An attempt that doesn't suit its room is set aside, and only its mark is kept.
 pub fn Progress.attempt_at(self, number: Int, room: Room) -> Attempt {
-  claim result.suits(room)
+  claim result.suits(room) and result.mark == @mark_at(number)
 
   if @attempts.get(number) is some(found) and found.suits(room) { return found }
-  Attempt(room)
+  Attempt(room, mark: @mark_at(number))
 }
 
 pub fn Progress.record(edit self, number: Int, room: Room, step: Step) {
   require step.suits(room)
   claim @attempt_at(number, room) == (old self).attempt_at(number, room).after(room, step)
-  claim @mark_at(number) == @attempt_at(number, room).mark
-
-  // Whatever was saved, playing never costs the player a match that they've made.
-  claim every any_room: Int { Int(@mark_at(any_room)) >= Int((old self).mark_at(any_room)) }
   claim every other: Int {
     other == number or @attempts.get(other) == (old @attempts).get(other)
   }
+
+  // Whatever was saved, playing never costs the player a match that they've made.
+  claim every any_room: Int { Int(@mark_at(any_room)) >= Int((old self).mark_at(any_room)) }
 
   @attempts[number] = @attempt_at(number, room).after(room, step)
 }
