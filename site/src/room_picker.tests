@@ -131,3 +131,15 @@ test "a room whose saved bench is set aside keeps its mark" with Speaker = FakeS
   tab.click("Panel 1")
   expect tab.name_of(css("nav [aria-current]")) == "Room 1, matched by ear"
 }
+
+test "a saved panel that's off the floor doesn't cost another room its match"
+    with Speaker = FakeSpeaker {} {
+  matched = `[1, {"layout": [null], "mark": "matched_by_ear"}]`
+  damaged = `[2, {"layout": [{"length": 500, "x": 5000, "y": 180, "angle": 0}, null]}]`
+  tab = open_blank_tab()
+  tab.store(:local, "progress", `{"attempts": [` + matched + ", " + damaged + `]}`)
+  tab.visit("/?room=3")
+  tab.press("1")
+  tab.reload()
+  expect tab.is_visible("Room 1, matched by ear")
+}
