@@ -1,9 +1,9 @@
 // Plays the first room in two tabs, against a model that knows only what's on their screens.
 import json
 import random
-import test_tabs { BrowserTab, css, open_tab }
+import test_tabs { BrowserTab, css, open_blank_tab, open_tab }
 import ./player { FakeSpeaker }
-import ./rules/attempt { Layout }
+import ./rules/attempt { Attempt, Layout }
 import ./rules/panel { Panel }
 import ./rules/tour
 import ./speaker { Speaker }
@@ -99,9 +99,9 @@ test "a tab that slept while another stood a panel leaves that panel standing"
 
 const askew = tour.rooms[4]
 
-fn saved_bench(tab: BrowserTab) -> Layout {
+fn saved_attempt(tab: BrowserTab, number: Int) -> Attempt {
   text = tab.stored(:local, "progress") else panic("nothing is saved")
-  json.decode<Progress>(text).attempt_at(5, askew).layout
+  json.decode<Progress>(text).attempt_at(number, tour.rooms[number - 1])
 }
 
 test "in a tab that slept, a move changes only its own panel, and Undo and Redo change none"
@@ -131,5 +131,56 @@ test "in a tab that slept, a move changes only its own panel, and Undo and Redo 
     else => {}
   }
 
-  expect saved_bench(tab) == expected
+  expect saved_attempt(tab, 5).layout == expected
+}
+
+type Part = panel | panel_field | layout | is_lit | had_help | mark | attempt
+
+test "damage to what's saved costs only the part that's damaged"
+    with test_tabs, Speaker = FakeSpeaker {} {
+  part = each(Part.all)
+  (junk, seed) = each(("-7", 0), (`"later"`, 1), (`{"x": []}`, 2))
+  var rng = random.new(10 * Int(part) + seed)
+  (hurt, hurt_panel) = ([2, 4, 5][rng.below(3)], rng.below(2))
+
+  // Each of these rooms has been matched with help, by a copy of it.
+  var entries = List<Text>()
+  for number in [2, 4, 5] {
+    var panels = tour.rooms[number - 1].panels.map(it => json.encode(it))
+    is_hurt = number == hurt
+    if is_hurt and part == :panel { panels[hurt_panel] = junk }
+    if is_hurt and part == :panel_field {
+      name = ["length", "x", "y", "angle"][rng.below(4)]
+      panels[hurt_panel] = panels[hurt_panel].replace("\"{name}\":", "\"{name}\":{junk},\"was\":")
+    }
+
+    fields = [
+      (Part.layout, "[{panels.join(",")}]"),
+      (Part.is_lit, "true"),
+      (Part.had_help, "true"),
+      (Part.mark, `"matched"`),
+    ].map(
+      ((field, value)) => "\"{field.name}\":{if is_hurt and part == field { junk } else { value }}"
+    )
+    attempt = if is_hurt and part == :attempt { junk } else { "\{{fields.join(",")}}" }
+    entries.push("[{number},{attempt}]")
+  }
+
+  tab = open_blank_tab()
+  tab.store(:local, "progress", `{"attempts": [` + entries.join(",") + `]}`)
+  tab.visit("/?room=1")
+  tab.press("1")
+  for number in [2, 4, 5] {
+    lost = if number == hurt { some(part) } else { none }
+    var bench: Layout = tour.rooms[number - 1].panels.map(it => some(it))
+    if lost is some(:panel | :panel_field) { bench[hurt_panel] = none }
+    if lost is some(:layout | :attempt) { bench.fill(none) }
+    kept = saved_attempt(tab, number)
+    expect kept.layout == bench
+    expect (kept.mark == :matched) == (lost is not some(:mark | :attempt))
+
+    // A room whose bench is gone starts over. Damage never clears the help from any other.
+    expect kept.is_lit == (lost is not some(:is_lit | :layout | :attempt))
+    expect kept.had_help == (lost is not some(:layout | :attempt))
+  }
 }
