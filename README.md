@@ -61,7 +61,8 @@ These hold for every input to the functions in site/src/rules.
 
 ## What's checked as it runs
 
-- A saved panel that's off the floor makes the saved progress unreadable, so the page starts afresh. A saved attempt with the wrong panels for its room is set aside, apart from its mark, and a move that would make one is refused.
+- A saved panel that can't be read, or is off the floor, goes back in the rack, and the rest is kept. The page starts afresh only if it can find no list of attempts.
+- A saved attempt with the wrong panels for its room is set aside, apart from its mark, and a move that would make one is refused.
 - The rest of a saved attempt is trusted. One that was edited by hand isn't judged until its next move.
 
 ## What's only tested

@@ -8,7 +8,12 @@ import ./rules/panel { Panel }
 import ./rules/progress { Progress }
 
 // Undo mustn't take back what was done in another tab.
-live saved = storage.slot("progress", Progress(), on.outside_change: @history.clear())
+live saved = storage.slot(
+  "progress",
+  Progress(),
+  from_text: Progress.read,
+  on.outside_change: @history.clear(),
+)
 
 pub var number: RoomNumber = linked_room() else first_unmatched(@saved.value)
 pub var history = undo.History<Layout>.new()

@@ -33,6 +33,20 @@ pub fn Attempt.new(room: Room, mark: Mark = :unmatched) -> Attempt {
   Attempt { layout: room.panels.map(_ => none), mark }
 }
 
+// Keeps all that can be read of a saved attempt. A panel that can't be goes back in the rack, and
+// the player is taken to have had help unless it says that they haven't.
+pub fn Attempt.salvage(saved: json.Node) -> Attempt {
+  saved.decode<Attempt>() catch _ {
+    slots = saved.at("layout").as_list() else json.no_items
+    Attempt {
+      layout: slots.map(slot => slot.decode<Panel?>() catch _ { none }),
+      is_lit: saved.at("is_lit").as_bool() == true,
+      had_help: saved.at("had_help").as_bool() != false,
+      mark: saved.at("mark").decode<Mark>() catch _ { :unmatched },
+    }
+  }
+}
+
 // A saved attempt may have been edited by hand, or made when the room had other walls.
 pub fn Attempt.suits(self, room: Room) -> Bool { has_panels_of(@layout, room) }
 

@@ -8,6 +8,20 @@ pub Progress is Json
 
 pub fn Progress.new() -> Progress { Progress {} }
 
+pub fn Progress.read(text: Str) -> Progress? { json.try_decode<Progress>(text) else salvage(text) }
+
+// Reads each room's attempt by itself, so that damage to one doesn't cost the player the others.
+fn salvage(text: Str) -> Progress? {
+  saved = json.parse(text) catch _ { return none }
+  var attempts = Map<Int, Attempt>()
+  for entry in try saved.at("attempts").as_list() {
+    number = entry.item(0).as_int() else continue
+    attempts[number] = Attempt.salvage(entry.item(1))
+  }
+
+  Progress { attempts }
+}
+
 pub fn Progress.mark_at(self, number: Int) -> Mark { @attempts.get(number)?.mark else :unmatched }
 
 // An attempt that doesn't suit its room is set aside, and only its mark is kept.

@@ -14,3 +14,11 @@ test "a step changes one room's attempt, and is read back as it was saved" {
   expect progress.attempt_at(1, one_wall).layout == answer
   expect json.try_decode<Progress>(json.encode(progress)) == progress
 }
+
+test "whatever is saved is read back whole" (progress: Progress) {
+  expect Progress.read(json.encode(progress)) == progress
+}
+
+test "text that holds no attempts is unreadable, so the browser keeps a copy of it" {
+  expect Progress.read(each("", "[]", `{"attempts": 7}`, `{"attempts": [[1, {"layout"`)) is none
+}
