@@ -1,7 +1,7 @@
 import json
 import test_tabs { BrowserTab, css, open_blank_tab, open_tab }
 import ./rules/panel { Panel }
-import ./player { drag, line_at, open_with_upright_panel }
+import ./player { bench, drag, line_at, open_with_upright_panel }
 
 with test_tabs
 
@@ -98,4 +98,15 @@ test "a hint still counts in a tab that slept while another started over" {
   tab.store(:local, "progress", `{"attempts": [[1, {"layout": [null]}]]}`, is_heard: false)
   drag(tab, (620.0, 200.0), (760.0, 200.0))
   expect tab.is_visible("Room 1, matched")
+}
+
+test "the Hint button doesn't say when a dragged panel is in the right place" {
+  tab = open_with_upright_panel()
+  tab.click("Echo strip")
+  tab.point_at(bench, 620.0, 200.0)
+  tab.pointer_down()
+  tab.point_at(bench, 760.0, 200.0)
+  expect tab.is_enabled("Hint")
+  tab.pointer_up()
+  expect tab.is_disabled("Hint")
 }
