@@ -14,6 +14,7 @@ import ./rules/attempt { Attempt }
 import ./rules/hint
 import ./rules/pairing { Comparison }
 import ./rules/progress { Progress }
+import ./rules/room { Room }
 import ./speaker { Speaker, WebAudio }
 import ./stations { Stations }
 
@@ -30,6 +31,11 @@ claim never uses Storage.set except [game.record, listening.set_strip]
 claim never uses Comparison.hidden_ticks except [aids.ticks_on_show, aids.hint_on_show, hint.choose]
 claim never uses Comparison.built_ticks except [aids.ticks_on_show, aids.hint_on_show, hint.choose]
 claim never uses hint.choose except [hints.ask]
+
+// How well the rooms compare follows a drag, so it would lead the player to a match. Only a spot's
+// tally may say, which waits until they've listened or had help, and the headline of a lit room.
+claim never uses Comparison.paired except [stations.Tally, Room.accepts, hint.choose]
+claim never uses Room.accepts except [Progress.record, Headline]
 
 view Page() {
   <main class="game dark" on.keydown={keys.press(event)}>

@@ -70,3 +70,28 @@ test "a bench that Undo brings back is judged like any other" {
   tab.click("Undo")
   expect not is_dark(tab)
 }
+
+// All that the page says but for the player's own ticks, and how much of it looks like a match.
+fn all_but_the_panel(tab: BrowserTab) -> (Text, Int) {
+  words = tab.screen().lines().map(line => line.cut_text("(Your room: ").0.trim()).join("\n")
+  (words, tab.count(css(".matched, .paired, .won, .lit, .hint")))
+}
+
+test "without help, nothing on the page says how near a dragged panel is to a match"
+    with Speaker = FakeSpeaker {} {
+  tab = open_with_upright_panel()
+  keys = each("", "s", "s a b c", "s r")
+  for key in keys.words() { tab.press(key) }
+  tab.point_at(bench, 620.0, 200.0)
+  tab.pointer_down()
+  tab.point_at(bench, 950.0, 200.0)
+  far_off = all_but_the_panel(tab)
+
+  // These match from all the spots, from some of them and from none.
+  for x in [760.0, 790.0, 720.0, 200.0] {
+    for y in [200.0, 100.0, 300.0] {
+      tab.point_at(bench, x, y)
+      expect all_but_the_panel(tab) == far_off
+    }
+  }
+}
