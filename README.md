@@ -57,6 +57,7 @@ These hold for every input to the functions in site/src/rules.
 
 - Nothing but `game.record` saves progress, and the bench is read from what it saves. So a drag, a key, Undo and Redo all get the judging above. That it's given the open room and the right step is only tested.
 - Ticks and hints are made only by the functions that hold them back, and by `hints.ask`, which keeps its hint in a private var. That they're given the open room's attempt is only tested.
+- Besides the judging and the hint, only a spot's count and the headline can ask how many echoes pair, or whether the rooms match. That those two wait until they may say is only tested.
 - No claim says what a view draws. One could still draw the dark room's echoes or walls directly, and only tests look for that.
 
 ## What's checked as it runs

@@ -12,7 +12,7 @@ var asked: Hint? = none
 pub live shown =
   aids.hint_on_show(game.current, listening.comparison_at(listening.spot), listening.spot, @asked)
 
-pub live can_ask = not listening.comparisons.all(it => it.is_match()) and not game.current.is_lit
+pub live can_ask = not game.current.is_lit
 
 pub fn ask() {
   if not @can_ask { return }

@@ -31,7 +31,7 @@ var heard_layouts = Map<Spot, Layout>()
 live strip_choice = storage.slot("strip", true)
 pub live shows_strip = @strip_choice.value
 
-pub live comparisons = Spot.all.map(from => game.hidden.compare(standing(hands.layout), from))
+live comparisons = Spot.all.map(from => game.hidden.compare(standing(hands.layout), from))
 
 pub live has_begun = Spot.all.any(from => has_heard(from))
 
