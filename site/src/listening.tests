@@ -84,3 +84,13 @@ test "a real browser takes the sound" {
   wait(5s)
   expect tab.count(role(:alert)) == 0
 }
+
+test "Repeat plays both rooms when it's switched on just after a move"
+    with Speaker = FakeSpeaker {} {
+  tab = open_tab("/")
+  tab.click("Panel 1")
+  wait(500ms)
+  tab.click("Repeat")
+  wait(4s)
+  expect played() == [[(186, 50)], [from_a], [(186, 50)]]
+}
