@@ -1,3 +1,4 @@
+import random
 import test_tabs { css, open_tab, role, wait }
 import ./player { FakeSpeaker, bench, drag }
 import ./rules/ears { clicks_in }
@@ -93,4 +94,24 @@ test "Repeat plays both rooms when it's switched on just after a move"
   tab.click("Repeat")
   wait(4s)
   expect played() == [[(186, 50)], [from_a], [(186, 50)]]
+}
+
+test "whatever the player does to the bench, and whenever, Repeat goes on with both rooms"
+    with Speaker = FakeSpeaker {} {
+  var rng = random.new(each(0..12))
+  tab = open_tab("/")
+  var keys = List.filled_by(3, _ => ["1", "up", "e", "backspace", "ctrl+z", "h"][rng.below(6)])
+  keys.insert(rng.below(4), "r")
+  for key in ["1"] + keys {
+    tab.press(key)
+    wait(Duration.from_ms(rng.below(1200)))
+  }
+
+  // No move puts the panel where it would sound like the hidden wall.
+  wait(2s)
+  earlier = played().size
+  wait(7s)
+  is_dark_room = played()[earlier..].map(echoes => echoes == [from_a])
+  expect is_dark_room.size >= 4
+  for i in 1..is_dark_room.size { expect is_dark_room[i] != is_dark_room[i - 1] }
 }
