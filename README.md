@@ -12,7 +12,7 @@ It's written in Stet, whose pages are experimental. It has been tried only in Ch
 
 ## How to play
 
-Wear headphones, and click a spot in the dark room. A later echo is a farther wall, and the ear that hears it says which side. Take a panel from the rack, drag it to slide it, and drag an end to turn it. **Both** plays the two rooms in turn, and **Repeat** keeps them going while you work.
+Wear headphones, and click a spot in the dark room. A later echo is a farther wall, and the ear that hears it says which side. Take a panel from the rack, drag it to slide it, and drag an end to turn it. **Both** plays the two rooms in turn, and **Repeat** keeps them going while you work, or just one of them if you click in it.
 
 The **echo strip** shows each echo as a tick, and **Hint** marks where one could have come from. Match a room without either, and it's marked as matched by ear. **How to play** has sounds to practice on, and the keys. Your benches are saved in the browser, and a room's address opens the same room for a friend.
 

@@ -19,7 +19,7 @@ pub fn ask() {
   best = hint.choose(game.hidden, standing(hands.layout), listening.spot) else return
   @asked = best
   game.note_help()
-  listening.listen(best.spot, [if best.fault == :missing { :hidden } else { :yours }])
+  listening.point_out(best.spot, if best.fault == :missing { :hidden } else { :yours })
 }
 
 pub fn forget() { @asked = none }

@@ -65,16 +65,23 @@ pub fn click_in(source: Source) -> Click? {
   if @sounding is some(click) and click.source == source { click } else { none }
 }
 
-// Clicks once in each of these rooms, in turn.
-pub action listen(from: Spot, sources: List<Source>, after: Duration = 0s) {
+// Clicks once in each of these rooms, in turn. The player chose them, so Repeat keeps to them.
+pub fn listen(from: Spot, sources: List<Source>) { sound_clicks(from, sources, sources) }
+
+// Clicks in one room on the page's own account. Repeat then goes on with both.
+pub fn point_out(from: Spot, source: Source, after: Duration = 0s) {
+  sound_clicks(from, [source], [:hidden, :yours], after: after)
+}
+
+action sound_clicks(from: Spot, first: List<Source>, repeated: List<Source>, after: Duration = 0s) {
   restart if running
 
   @spot = from
   @sounding = none
   if after > 0s { await sleep(after) }
-  loop {
-    for source in sources { await click_once(from, source) }
-    if not @repeats { break }
+  for source in first { await click_once(from, source) }
+  while @repeats {
+    for source in repeated { await click_once(from, source) }
   }
 
   @sounding = none
@@ -105,7 +112,7 @@ pub fn play(sound: Sound) { @is_soundless = not Speaker.play(sound) }
 
 pub fn set_repeats(is_on: Bool) {
   @repeats = is_on
-  if is_on and not listen.running { listen(@spot, [:hidden, :yours]) }
+  if is_on and not sound_clicks.running { listen(@spot, [:hidden, :yours]) }
 }
 
 pub fn forget() {
@@ -116,7 +123,7 @@ pub fn forget() {
 }
 
 pub fn fall_silent() {
-  listen.stop()
+  sound_clicks.stop()
   Speaker.hush()
   @sounding = none
   @repeats = false
@@ -129,6 +136,6 @@ pub fn answer_move(has_lit_room: Bool) {
     play(synth.chime())
   } else if not @repeats {
     // The pause lets a run of key presses end in one click.
-    listen(@spot, [:yours], after: 150ms)
+    point_out(@spot, :yours, after: 150ms)
   }
 }

@@ -115,3 +115,11 @@ test "whatever the player does to the bench, and whenever, Repeat goes on with b
   expect is_dark_room.size >= 4
   for i in 1..is_dark_room.size { expect is_dark_room[i] != is_dark_room[i - 1] }
 }
+
+test "Repeat keeps to one room if the player picks one" with Speaker = FakeSpeaker {} {
+  tab = open_tab("/")
+  tab.click("Dark room from A")
+  tab.click("Repeat")
+  wait(4s)
+  expect played() == [[from_a], [from_a], [from_a]]
+}
