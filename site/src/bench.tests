@@ -107,3 +107,11 @@ test "the bench still works when nothing can be saved" {
   tab.click("Turn right")
   expect board(tab) == "251,158 749,202"
 }
+
+test "a panel turns by its own end when another stands beside it" {
+  tab = open_tab("/?room=2")
+  tab.click("Panel 1")
+  tab.click("Panel 2")
+  drag(tab, (250.0, 180.0), (250.0, 430.0))
+  expect tab.name_of(css(".panel.chosen")) == "Panel 1: 5.0 m across, 1.8 m down, turned 135°"
+}
