@@ -1,5 +1,7 @@
-import test_tabs { BrowserTab, css, open_tab }
-import ./player { bench, drag, line_at }
+import random
+import test_tabs { BrowserTab, css, open_blank_tab, open_tab }
+import ./player { FakeSpeaker, bench, drag, line_at }
+import ./speaker { Speaker }
 
 with test_tabs
 
@@ -114,4 +116,37 @@ test "a panel turns by its own end when another stands beside it" {
   tab.click("Panel 2")
   drag(tab, (250.0, 180.0), (250.0, 430.0))
   expect tab.name_of(css(".panel.chosen")) == "Panel 1: 5.0 m across, 1.8 m down, turned 135°"
+}
+
+// Slides a finger or the mouse down the floor by a meter.
+fn pull_down(tab: BrowserTab, x: Int, y: Int, is_finger: Bool) {
+  if not is_finger { return drag(tab, (F64(x), F64(y)), (F64(x), F64(y + 100))) }
+  tab.finger_down(bench, F64(x), F64(y))
+  tab.finger_move(bench, F64(x), F64(y + 100))
+  tab.finger_up()
+}
+
+test "among crowded panels, a press on or beside any part of one takes hold of that part"
+    with Speaker = FakeSpeaker {} {
+  set_time_limit(120s)
+  is_finger = each(false, true)
+  tab = open_blank_tab()
+  if is_finger { tab.add_touch_screen() }
+  tab.visit("/?room=8")
+
+  // They come out of the rack 30 cm apart, and the last three are shorter.
+  for number in 1..=6 { tab.press("{number}") }
+  var rng = random.new(Int(is_finger))
+  for number in 1..=6 {
+    (y, half) = (210 - 30 * number, if number <= 3 { 200 } else { 150 })
+    for x in [500 - half, 500, 520 + rng.below(60), 500 + half] {
+      pull_down(tab, x, y - 9 + rng.below(19), is_finger)
+      label = tab.name_of(css(".panel.chosen"))
+      expect label.starts_with("Panel {number}: 5.0 m across")
+      has_slid = label.ends_with("{floor.meters(y + 100)} down, turned 0°")
+      has_turned = not label.ends_with("turned 0°")
+      expect (has_slid, has_turned) == ((x - 500).abs() < half, (x - 500).abs() == half)
+      tab.press("ctrl+z")
+    }
+  }
 }
