@@ -17,7 +17,7 @@ circle.reach { fill: transparent }
 .tag { fill: var(--wood) }
 .body text { fill: #21160a; font-size: 22px }
 .knob { fill: #21160a; stroke: var(--wood); stroke-width: 5 }
-.chosen .knob, .end:hover .knob { stroke: #fff3df }
+.chosen .knob, .knob:hover { stroke: #fff3df }
 
 .path { stroke: var(--yours); stroke-opacity: 0.6; stroke-width: 3; stroke-dasharray: 2 10; stroke-linecap: round }
 .flash { fill: #ffe2b8; opacity: 0; animation: flash 0.4s ease-out }

@@ -7,6 +7,7 @@ import ./hints { HintMarks }
 import ./listening
 import ./rules/attempt { standing }
 import ./rules/echoes { reflections }
+import ./rules/geometry { Wall }
 import ./rules/synth
 import ./spots { Spots }
 import ./rules/panel { Panel, turn_step }
@@ -30,18 +31,7 @@ pub view Bench() {
         <Grid/>
         <HintMarks/>
         <Paths/>
-        for index, slot in hands.layout key index {
-          // A panel that's being carried off the floor is still drawn, so that it keeps the
-          // pointer.
-          carried = if hands.dragged is some(drag) and drag.index == index {
-            some(drag.held_panel())
-          } else {
-            slot
-          }
-          if carried is some(shown) {
-            <LoosePanel index={index} shown={shown} is_leaving={slot is none}/>
-          }
-        }
+        <Panels/>
         <Spots source={:yours}/>
       </svg>
       <p class="caption">{caption()}</p>
@@ -80,6 +70,36 @@ view Paths() {
   </g>
 }
 
+// The panels' unseen margins overlap, so a press on any of them goes to the nearest panel. It's
+// kept from moving the focus, which would choose the panel on top instead.
+view Panels() {
+  <g
+    on.pointerdown={hands.grab_nearest(event)}
+    on.pointermove={hands.drag(event)}
+    on.mousedown.prevent={}
+  >
+    for index, panel in standing(hands.layout) key index { <Margins wall={panel.wall()}/> }
+    for index, slot in hands.layout key index {
+      // A panel that's being carried off the floor is still drawn.
+      carried = if hands.dragged is some(drag) and drag.index == index {
+        some(drag.held_panel())
+      } else {
+        slot
+      }
+      if carried is some(shown) {
+        <LoosePanel index={index} shown={shown} is_leaving={slot is none}/>
+      }
+    }
+  </g>
+}
+
+view Margins(wall: Wall) {
+  <WallLine class="reach body" wall={wall}/>
+  for which, end in [wall.start, wall.end] key which {
+    <circle class="reach end" cx={end.x} cy={end.y} r="34"/>
+  }
+}
+
 view LoosePanel(index: Int, shown: Panel, is_leaving: Bool) {
   live wall = shown.wall()
 
@@ -92,25 +112,13 @@ view LoosePanel(index: Int, shown: Panel, is_leaving: Bool) {
     aria-label="Panel {index + 1}: {meters(shown.x)} across, {meters(shown.y)} down, turned {shown.angle}°"
     on.focus={hands.choose(index)}
   >
-    <g
-      class="body"
-      on.pointerdown={hands.grab(index, :middle, event)}
-      on.pointermove={hands.drag(event)}
-    >
-      <WallLine class="reach" wall={@wall}/>
+    <g class="body">
       <WallLine class="board" wall={@wall}/>
       <circle class="tag" cx={shown.x} cy={shown.y} r="17"/>
       <text x={shown.x} y={shown.y}>"{index + 1}"</text>
     </g>
     for which, end in [@wall.start, @wall.end] key which {
-      <g
-        class="end"
-        on.pointerdown={hands.grab(index, :end, event)}
-        on.pointermove={hands.drag(event)}
-      >
-        <circle class="reach" cx={end.x} cy={end.y} r="34"/>
-        <circle class="knob" cx={end.x} cy={end.y} r="12"/>
-      </g>
+      <circle class="knob end" cx={end.x} cy={end.y} r="12"/>
     }
   </g>
 }

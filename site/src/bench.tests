@@ -150,3 +150,14 @@ test "among crowded panels, a press on or beside any part of one takes hold of t
     }
   }
 }
+
+test "a click chooses the nearest panel, and the keys then move that one" {
+  tab = open_tab("/?room=2")
+  tab.press("1")
+  tab.press("2")
+  tab.point_at(bench, 600.0, 168.0)
+  tab.pointer_down()
+  tab.pointer_up()
+  tab.press("down")
+  expect tab.name_of(css(".panel.chosen")) == "Panel 1: 5.0 m across, 1.9 m down, turned 0°"
+}

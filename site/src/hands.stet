@@ -77,6 +77,12 @@ fn set_down(index: Int, placed: Panel?) {
   if has_lit_room { Window.scroll_into_view("headline") }
 }
 
+pub fn grab_nearest(event: PointerEvent) {
+  place = place_of(event) else return
+  (index, handle) = grip.nearest_part(@layout, place, event.touch) else return
+  grab(index, handle, event)
+}
+
 pub fn grab(index: Int, handle: Handle, event: PointerEvent) {
   is_busy = @held is not none and event.id != @holding_pointer
   if event.button != 0 or is_busy { return }

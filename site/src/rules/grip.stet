@@ -11,6 +11,33 @@ const slack = 8.0
 // A panel that's carried further than this past the floor's edge goes back in the rack.
 const edge_margin = 50.0
 
+// About how thick a panel is drawn along its length, and at its ends and its middle.
+const board_radius = 7.0
+const knob_radius = 15.0
+
+// The panel that a press is meant for, and the part of it. It's the one that's drawn nearest, or
+// the topmost of those that tie. A finger can take an end from further off than a mouse can.
+pub fn nearest_part(layout: [Panel?], place: (F64, F64), is_finger: Bool) -> (Int, Handle)? {
+  end_reach = if is_finger { 54.0 } else { 34.0 }
+  var nearest: (Int, Handle)? = none, least_gap = 0.0
+  for index, slot in layout {
+    panel = slot else continue
+    (x, y) = (place.0 - F64(panel.x), place.1 - F64(panel.y))
+    radians = F64(panel.angle).to_radians()
+    past_end = (x * radians.cos() + y * radians.sin()).abs() - F64(panel.length) / 2.0
+    aside = y * radians.cos() - x * radians.sin()
+    to_end = past_end.hypot(aside)
+    to_board = max(past_end, 0.0).hypot(aside)
+    gap = min(to_board - board_radius, min(to_end, x.hypot(y)) - knob_radius)
+    if nearest is none or gap <= least_gap {
+      nearest = (index, if to_end <= end_reach { :end } else { :middle })
+      least_gap = gap
+    }
+  }
+
+  nearest
+}
+
 // `panel` is as it stood when it was taken hold of, at `from`.
 pub data Grip {
   index: Int,
