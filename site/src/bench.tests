@@ -161,3 +161,12 @@ test "a click chooses the nearest panel, and the keys then move that one" {
   tab.press("down")
   expect tab.name_of(css(".panel.chosen")) == "Panel 1: 5.0 m across, 1.9 m down, turned 0°"
 }
+
+test "a click on the rack that slips a little doesn't put its panel away" {
+  tab = with_panel_out()
+  tab.point_at("Panel 1", 20.0, 25.0)
+  tab.pointer_down()
+  tab.point_at("Panel 1", 26.0, 25.0)
+  tab.pointer_up()
+  expect tab.count(css(".panel")) == 1
+}
