@@ -170,3 +170,38 @@ test "a click on the rack that slips a little doesn't put its panel away" {
   tab.pointer_up()
   expect tab.count(css(".panel")) == 1
 }
+
+// Presses the middle of the target, and slips by this many pixels before letting go.
+fn press_unsteadily(tab: BrowserTab, target: Str, slip: (F64, F64), is_finger: Bool) {
+  (box, page) = (tab.bounding_box(target), tab.bounding_box(css("main")))
+  (x, y) = (box.x - page.x + box.width / 2.0, box.y - page.y + box.height / 2.0)
+  if is_finger {
+    tab.finger_down(css("main"), x, y)
+    tab.finger_move(css("main"), x + slip.0, y + slip.1)
+    tab.finger_up()
+  } else {
+    tab.point_at(css("main"), x, y)
+    tab.pointer_down()
+    tab.point_at(css("main"), x + slip.0, y + slip.1)
+    tab.pointer_up()
+  }
+}
+
+test "on any screen, an unsteady click or tap does just what a steady one would"
+    with Speaker = FakeSpeaker {} {
+  set_time_limit(120s)
+  (width, is_finger) = each((340, true), (800, true), (800, false), (1280, false))
+  tab = open_blank_tab()
+  if is_finger { tab.add_touch_screen() }
+  tab.resize(width, 1100)
+  tab.visit("/")
+  for (x, y) in [(1.0, 0.0), (0.0, -1.0), (-0.7, 0.7)] {
+    // The first press takes the panel out, and the others only choose it.
+    for (target, pixels) in [("Panel 1", 12.0), ("Panel 1", 12.0), (css(".tag"), 4.0)] {
+      press_unsteadily(tab, target, (x * pixels, y * pixels), is_finger)
+      expect tab.count(css(".panel")) == 1 and board(tab) == laid_out
+    }
+
+    tab.press("backspace")
+  }
+}
