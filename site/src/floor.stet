@@ -13,6 +13,8 @@ pub fn place_at(across: F64, down: F64) -> (F64, F64) {
   (across * F64(full_width) - F64(margin), down * F64(full_depth) - F64(margin))
 }
 
+pub fn centimeters_a_pixel(drawn_width: F64) -> F64 { F64(full_width) / drawn_width }
+
 pub fn meters(centimeters: Int) -> Text { "{(F64(centimeters) / 100.0).to_fixed(1)} m" }
 
 pub view WallLine(wall: Wall, ...line) {

@@ -78,7 +78,7 @@ fn set_down(index: Int, placed: Panel?) {
 }
 
 pub fn grab_nearest(event: PointerEvent) {
-  place = place_of(event) else return
+  place = place_of(event, page.rect("#bench") else return)
   (index, handle) = grip.nearest_part(@layout, place, event.touch) else return
   grab(index, handle, event)
 }
@@ -86,7 +86,7 @@ pub fn grab_nearest(event: PointerEvent) {
 pub fn grab(index: Int, handle: Handle, event: PointerEvent) {
   is_busy = @held is not none and event.id != @holding_pointer
   if event.button != 0 or is_busy { return }
-  place = place_of(event) else return
+  place = place_of(event, page.rect("#bench") else return)
   choose(index)
   @held = Grip { index, panel: laid_out(index), handle, from: place, to: place }
   @holding_pointer = event.id
@@ -95,8 +95,8 @@ pub fn grab(index: Int, handle: Handle, event: PointerEvent) {
 
 pub fn drag(event: PointerEvent) {
   if event.id != @holding_pointer { return }
-  if edit @held is some(held) and place_of(event) is some(place) {
-    held.follow(place)
+  if edit @held is some(held) and page.rect("#bench") is some(bench) {
+    held.follow(place_of(event, bench), floor.centimeters_a_pixel(bench.width))
     @was_dragged = held.has_moved
   }
 }
@@ -118,8 +118,7 @@ pub fn clear() {
   @chosen = none
 }
 
-fn place_of(event: PointerEvent) -> (F64, F64)? {
-  bench = try page.rect("#bench")
+fn place_of(event: PointerEvent, bench: page.Rect) -> (F64, F64) {
   floor.place_at(
     (event.client_x - bench.x) / bench.width,
     (event.client_y - bench.y) / bench.height,

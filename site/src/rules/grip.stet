@@ -5,8 +5,8 @@ import ./panel { Panel }
 
 pub type Handle = middle | end | rack
 
-// A press that wanders less than this is a click.
-const slack = 8.0
+// A press that wanders fewer pixels than this is a click.
+const slack = 5.0
 
 // A panel that's carried further than this past the floor's edge goes back in the rack.
 const edge_margin = 50.0
@@ -48,9 +48,11 @@ pub data Grip {
   has_moved: Bool = false,
 }
 
-pub fn Grip.follow(edit self, to: (F64, F64)) {
+// A press on the rack is a click until it gets to the floor, or a slip would put its panel away.
+pub fn Grip.follow(edit self, to: (F64, F64), centimeters_a_pixel: F64) {
   @to = to
-  if (to.0 - @from.0).hypot(to.1 - @from.1) > slack { @has_moved = true }
+  has_wandered = (to.0 - @from.0).hypot(to.1 - @from.1) > slack * centimeters_a_pixel
+  if has_wandered and (@handle != :rack or @is_over_floor(0.0)) { @has_moved = true }
 }
 
 pub fn Grip.held_panel(self) -> Panel {
@@ -63,9 +65,11 @@ pub fn Grip.held_panel(self) -> Panel {
 
 // What letting go would leave on the floor.
 pub fn Grip.outcome(self) -> Panel? {
-  is_over_floor = -edge_margin <= @to.0 <= F64(floor_width) + edge_margin
-    and -edge_margin <= @to.1 <= F64(floor_depth) + edge_margin
-  if is_over_floor or @handle == :end { @held_panel() } else { none }
+  if @is_over_floor(edge_margin) or @handle == :end { @held_panel() } else { none }
+}
+
+fn Grip.is_over_floor(self, margin: F64) -> Bool {
+  -margin <= @to.0 <= F64(floor_width) + margin and -margin <= @to.1 <= F64(floor_depth) + margin
 }
 
 fn Grip.bearing(self, place: (F64, F64)) -> F64 {
