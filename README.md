@@ -10,6 +10,16 @@ It's written in Stet, whose pages are experimental. It has been tried only in Ch
     stet prove          # proves its claims
     stet release        # writes the site to site/dist
 
+## Open questions
+
+The spec doesn't settle these, so each is left as it was built.
+
+1. **Should stacked panels of different lengths always sound like one?** A panel's ends are rounded to whole centimeters, so two at one angle may cross very slightly. In rare places they then give two echoes, or none. In room 6, put panels 1 and 4 at 4.6 m across, 3.5 m down and 20°, and B hears two. Exact ends would mend it, but could change some of the grown rooms, and so their links.
+2. **Should a held arrow key count as a drag?** Each repeat is judged, so holding one sweeps a panel through a match, lights the room by ear, and slides on past. It could be judged when the key comes up.
+3. **Should a click's length be the same in every room?** The ring and the strip's sweep stop 2.2 m past the farthest echo of either room. So they show one of the dark room's distances, and that isn't counted as help. A fixed length would hide it, and slow every comparison.
+4. **Should a bench that was edited by hand be judged as the page opens?** If it matches, it stays dark until its next move, and Hint does nothing. Judging it at once would give a pasted bench a match by ear.
+5. **Should saves outlast a crash?** A browser that's killed can lose its last minute of them, and two tabs that save within a few milliseconds can lose a move. Stet's `storage.records` would mend the first, and the second for different rooms. Everyone's progress would have to be moved there, where older builds wouldn't find it.
+
 ## How to play
 
 Wear headphones, and click a spot in the dark room. A later echo is a farther wall, and the ear that hears it says which side. Take a panel from the rack, drag it to slide it, and drag an end to turn it. **Both** plays the two rooms in turn, and **Repeat** keeps them going while you work, or just one of them if you click in it.
@@ -18,7 +28,7 @@ The **echo strip** shows each echo as a tick, and **Hint** marks where one could
 
 ## The rules
 
-- A wall gives at most one echo to a spot. It gives one when the perpendicular from the spot lands on it, ends included, and no other wall touches that path short of it. Panels that overlap where the path lands give one echo between them. Echoes don't bounce twice.
+- A wall gives at most one echo to a spot. It gives one when the perpendicular from the spot lands on it, ends included, and no other wall touches that path short of it. Panels that overlap exactly where the path lands give one echo between them. Echoes don't bounce twice.
 - An echo is a distance and a side, and nothing else. Sound is slowed 40 times, which makes 233 ms for each meter to the wall. You always face up the page, and ahead and behind sound the same.
 - Two echoes can pair if they're within 30 cm and 10°. Each has at most one partner.
 - A room matches if no echo of either room is left over, at any spot. Its shape doesn't matter, and nor do panels that nobody hears.
@@ -35,7 +45,7 @@ These hold for every input to the functions in site/src/rules.
 **Echoes.** These are stated of exact places on the floor, in places.stet, which shares no arithmetic with the code.
 
 - A wall echoes only if some place on it faces the spot squarely, and no place on any wall lies on the path short of it.
-- Every such path is heard, and only once, even where panels overlap. No wall gives a spot two echoes.
+- Every such path is heard, and only once, even where walls overlap exactly. No wall gives a spot two echoes.
 - The proof stops at which walls echo. Each echo's distance and side are only tested, and so is turning a panel's middle and angle into its two ends.
 
 **Comparing.**
@@ -43,7 +53,7 @@ These hold for every input to the functions in site/src/rules.
 - A pairing is one to one, its pairs are within 30 cm and 10°, and no other pairing has more pairs.
 - The counts of pairs and strays, and both rooms' paired ticks, all come from one such pairing. A paired tick has one like it in the other room, and two unpaired ticks from different rooms never sound alike.
 - A hint can be found for every bench that isn't a match, and names an echo that this pairing leaves over. Which of those it names is only tested.
-- A room is accepted just when all the echoes can be paired at all three spots. An exact copy is always accepted.
+- A room is accepted just when all the echoes can be paired at all three spots. An exact copy is always accepted. Looking up each spot's place, and passing it and the panels on to the echoes, is only tested.
 - A panel is always wholly on the floor, and can be put wherever a hidden wall can stand.
 
 **Progress and help.**
@@ -72,9 +82,9 @@ These hold for every input to the functions in site/src/rules.
 - That all 999 rooms are fair: every wall can be heard, and each spot's echoes are at least 40 cm apart. A fingerprint pins every room's name, spots and panels.
 - The sound. Tests find the clicks in the samples, and check their timing and balance. test/sound.py plays the built page in Chromium, with Web Audio's output going to a recording, and checks what each ear gets. No test reaches a real sound device, and nobody has yet judged the sound by ear.
 - That the help does get noted, so that ticks and hints appear, and that the strip's live counts never show without it. Random games in two tabs check the lighting and the marks against what was on the screens.
-- All else that the page draws and does: the ticks, counts, paths, hints and overlay, dragging by mouse and finger, interrupted drags, the keys, undo, saving, and two tabs at once.
+- All else that the page draws and does: the ticks, counts, paths, hints and overlay, which panel a press takes, dragging by mouse and finger, interrupted drags, the keys, Repeat, undo, saving, salvaging what's damaged, and two tabs at once.
 
-The hidden walls aren't drawn until a match, but they're in the page's code for anyone who looks. If two tabs save within a few milliseconds, one move may be lost.
+The hidden walls aren't drawn until a match, but they're in the page's code for anyone who looks.
 
 ## The code
 
