@@ -40,7 +40,7 @@ pub spec fn is_largest_pairing(hidden: [Echo], built: [Echo], partners: [Int?]) 
 
 // Pairs as many echoes as can be paired. Giving each its nearest partner wouldn't do, since that
 // may take the only one that suits another.
-pub fn pair_up(hidden: [Echo], built: [Echo]) -> List<Int?> {
+fn pair_up(hidden: [Echo], built: [Echo]) -> List<Int?> {
   claim is_largest_pairing(hidden, built, result)
 
   best_completion(hidden, built, [])
