@@ -1,11 +1,9 @@
 import test_tabs { BrowserTab, css, open_blank_tab, wait }
-import ./player { FakeSpeaker, bench, drag, line_at, open_with_upright_panel }
+import ./player { FakeSpeaker, bench, drag, is_dark, line_at, open_with_upright_panel }
 import ./rules/synth
 import ./speaker { Speaker }
 
 with test_tabs
-
-fn is_dark(tab: BrowserTab) -> Bool { tab.count(css(".lit, .hidden-wall")) == 0 }
 
 fn headline(tab: BrowserTab) -> Text { tab.texts(css(".headline p")).join("") }
 

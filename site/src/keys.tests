@@ -1,11 +1,8 @@
 import test_tabs { BrowserTab, css, open_tab }
-import ./player { bench, line_at }
+import ./player { FakeSpeaker, bench, drag, hold, is_dark, line_at, open_to_play_by_ear, press_all }
+import ./speaker { Speaker }
 
 with test_tabs
-
-fn press_all(tab: BrowserTab, keys: Str) {
-  for key in keys.words() { tab.press(key) }
-}
 
 test "a room can be matched by ear from the keyboard alone" {
   tab = open_tab("/")
@@ -65,4 +62,65 @@ test "R switches Repeat on and off" {
   expect tab.is_checked("Repeat")
   tab.press("r")
   expect not tab.is_checked("Repeat")
+}
+
+fn where_it_stands(tab: BrowserTab) -> Text { tab.name_of(css(".panel")) }
+
+fn upright_at(across: Str) -> Text { "Panel 1: {across} m across, 2.5 m down, turned 90°" }
+
+test "a held key carries a panel past a match, and the room stays dark"
+    with Speaker = FakeSpeaker {} {
+  tab = open_to_play_by_ear()
+  hold(tab, "right", 45)
+  tab.key_up("right")
+  if each(false, true) { tab.reload() }
+  expect where_it_stands(tab) == upright_at("9.5") and is_dark(tab)
+  expect tab.name_of(css("nav [aria-current]")) == "Room 1"
+}
+
+test "a held key's move is judged when the key comes up" with Speaker = FakeSpeaker {} {
+  tab = open_to_play_by_ear()
+  hold(tab, "right", 26)
+  expect where_it_stands(tab) == upright_at("7.6") and is_dark(tab)
+  tab.key_up("right")
+  expect not is_dark(tab) and tab.has_text(css(".headline"), "A match, by ear alone!")
+}
+
+test "Escape, or leaving the window, calls off a held key until it's pressed afresh"
+    with Speaker = FakeSpeaker {} {
+  tab = open_to_play_by_ear()
+  hold(tab, "right", 26)
+  if each(false, true) {
+    tab.press("escape")
+  } else {
+    tab.hide()
+    tab.show()
+  }
+
+  tab.key_repeat("right")
+  tab.key_up("right")
+  expect where_it_stands(tab) == upright_at("5.0") and is_dark(tab)
+  tab.press("right")
+  expect where_it_stands(tab) == upright_at("5.1")
+}
+
+test "each tap is judged by itself" with Speaker = FakeSpeaker {} {
+  tab = open_to_play_by_ear()
+  press_all(tab, "right ".repeat(22))
+  expect where_it_stands(tab) == upright_at("7.2") and is_dark(tab)
+  tab.press("right")
+  expect where_it_stands(tab) == upright_at("7.3") and not is_dark(tab)
+}
+
+test "a held key turns a panel past a match, and one Undo takes it all back"
+    with Speaker = FakeSpeaker {} {
+  set_time_limit(120s)
+  tab = open_to_play_by_ear()
+  press_all(tab, "q ".repeat(18))
+  drag(tab, (500.0, 250.0), (750.0, 350.0))
+  hold(tab, "e", 27)
+  tab.key_up("e")
+  expect where_it_stands(tab) == "Panel 1: 7.5 m across, 3.5 m down, turned 135°" and is_dark(tab)
+  tab.click("Undo")
+  expect where_it_stands(tab) == "Panel 1: 7.5 m across, 3.5 m down, turned 0°"
 }

@@ -35,3 +35,23 @@ pub fn open_with_upright_panel() -> BrowserTab {
   drag(tab, (500.0, 100.0), (620.0, 200.0))
   tab
 }
+
+pub fn press_all(tab: BrowserTab, keys: Str) {
+  for key in keys.words() { tab.press(key) }
+}
+
+// Keeps a key down for this many steps, and doesn't let go.
+pub fn hold(tab: BrowserTab, key: Str, steps: Int) {
+  tab.key_down(key)
+  for _ in 1..steps { tab.key_repeat(key) }
+}
+
+// Opens the first room with the strip off, and its panel upright at 5.0 m across and 2.5 m down. It
+// would match anywhere from 7.3 m to 7.9 m across.
+pub fn open_to_play_by_ear() -> BrowserTab {
+  tab = open_tab("/")
+  press_all(tab, "s 1" + " e".repeat(18))
+  tab
+}
+
+pub fn is_dark(tab: BrowserTab) -> Bool { tab.count(css(".lit, .hidden-wall")) == 0 }
