@@ -15,10 +15,9 @@ It's written in Stet, whose pages are experimental. It has been tried only in Ch
 The spec doesn't settle these, so each is left as it was built.
 
 1. **Should stacked panels of different lengths always sound like one?** A panel's ends are rounded to whole centimeters, so two at one angle may cross very slightly. In rare places they then give two echoes, or none. In room 6, put panels 1 and 4 at 4.6 m across, 3.5 m down and 20°, and B hears two. Exact ends would mend it, but could change some of the grown rooms, and so their links.
-2. **Should a held arrow key count as a drag?** Each repeat is judged, so holding one sweeps a panel through a match, lights the room by ear, and slides on past. It could be judged when the key comes up.
-3. **Should a click's length be the same in every room?** The ring and the strip's sweep stop 2.2 m past the farthest echo of either room. So they show one of the dark room's distances, and that isn't counted as help. A fixed length would hide it, and slow every comparison.
-4. **Should a bench that was edited by hand be judged as the page opens?** If it matches, it stays dark until its next move, and Hint does nothing. Judging it at once would give a pasted bench a match by ear.
-5. **Should saves outlast a crash?** A browser that's killed can lose its last minute of them, and two tabs that save within a few milliseconds can lose a move. Stet's `storage.records` would mend the first, and the second for different rooms. Everyone's progress would have to be moved there, where older builds wouldn't find it.
+2. **Should a click's length be the same in every room?** The ring and the strip's sweep stop 2.2 m past the farthest echo of either room. So they show one of the dark room's distances, and that isn't counted as help. A fixed length would hide it, and slow every comparison.
+3. **Should a bench that was edited by hand be judged as the page opens?** If it matches, it stays dark until its next move, and Hint does nothing. Judging it at once would give a pasted bench a match by ear.
+4. **Should saves outlast a crash?** A browser that's killed can lose its last minute of them, and two tabs that save within a few milliseconds can lose a move. Stet's `storage.records` would mend the first, and the second for different rooms. Everyone's progress would have to be moved there, where older builds wouldn't find it.
 
 ## How to play
 
@@ -32,7 +31,9 @@ The **echo strip** shows each echo as a tick, and **Hint** marks where one could
 - An echo is a distance and a side, and nothing else. Sound is slowed 40 times, which makes 233 ms for each meter to the wall. You always face up the page, and ahead and behind sound the same.
 - Two echoes can pair if they're within 30 cm and 10°. Each has at most one partner.
 - A room matches if no echo of either room is left over, at any spot. Its shape doesn't matter, and nor do panels that nobody hears.
-- A match is judged when a panel is set down, and not during a drag. The room then stays lit until you start it over.
+- A match is judged when a panel is set down, and never while it's passing through. The room then stays lit until you start it over.
+- A press of an arrow, Q or E is one move, however long it's held, and works like a drag. The panel follows, and is set down, judged and saved when the last of those keys comes up. One Undo takes it all back.
+- Escape, leaving the window or making another move calls a held key off, and the panel goes back. So does letting go of ⌘, since a Mac hides the keys that came up under it. A key that's still down then does nothing until it's pressed afresh.
 - With the strip off, a spot's pairs are counted only once you've heard both rooms from it as they stand.
 - A match is by ear if neither the dark room's ticks nor a hint has been on show since the room was last started over, in any tab. A room keeps its best mark.
 - In a tab that has missed another's saves, a move changes only its own panel, and Undo and Redo leave the newer bench alone.

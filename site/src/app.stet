@@ -3,6 +3,7 @@ import widgets/tooltips
 import ./bench { Bench }
 import ./dark_room { DarkRoom }
 import ./game
+import ./hands
 import ./headline { Headline }
 import ./help { Help }
 import ./hints
@@ -38,7 +39,7 @@ claim never uses Comparison.paired except [stations.Tally, Room.accepts, hint.ch
 claim never uses Room.accepts except [Progress.record, Headline]
 
 view Page() {
-  <main class="game dark" on.keydown={keys.press(event)}>
+  <main class="game dark" on.keydown={keys.press(event)} on.keyup={hands.lift_key(event)}>
     <header><h1>"A Room From Its Echoes"</h1><RoomPicker/><Help/></header>
     <Headline/>
     if listening.is_soundless {

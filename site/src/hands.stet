@@ -9,21 +9,33 @@ import ./rules/panel { Panel }
 
 pub var chosen: Int? = none
 
-// A drag changes nothing that's saved until it's let go.
-var held: Grip? = none
+// A move by the keys, and those of them that are still down. A key is known by its code, since
+// Shift changes its name.
+data Nudge { index: Int, panel: Panel, keys: Set<Text> = Set() }
+
+// A hold changes nothing that's saved until it's let go, and a new one calls off the one before.
+type Hold = nothing | by_pointer(Grip) | by_keys(Nudge)
+
+var held = Hold.nothing
 var holding_pointer = 0
 var was_dragged = false
 
-pub live dragged = if @held is some(held) and held.has_moved { some(held) } else { none }
+pub live dragged = if @held is :by_pointer(held) and held.has_moved { some(held) } else { none }
+pub live is_mid_move = @dragged is not none or @held is :by_keys(_)
 pub live chosen_panel = chosen_in(game.current.layout)
 
 // The bench as it would be if the player let go now.
-pub live layout = with_drag(game.current.layout, @dragged)
+pub live layout = with_hold(game.current.layout, @held)
 
 fn chosen_in(panels: Layout) -> Panel? { try panels.get(try @chosen) }
 
-fn with_drag(take panels: Layout, drag: Grip?) -> Layout {
-  if drag is some(it) { panels[it.index] = it.outcome() }
+fn with_hold(take panels: Layout, hold: Hold) -> Layout {
+  match hold {
+    :by_pointer(it) => if it.has_moved { panels[it.index] = it.outcome() }
+    :by_keys(it) => panels[it.index] = it.panel
+    :nothing => {}
+  }
+
   panels
 }
 
@@ -45,8 +57,6 @@ pub fn take_out(index: Int) {
 pub fn click_rack(index: Int, event: PointerEvent) {
   if event.click_count == 0 or not @was_dragged { take_out(index) }
 }
-
-pub fn slide(dx: Int, dy: Int) { set_chosen(@chosen_panel?.slid(dx, dy)) }
 
 pub fn turn(degrees: Int) { set_chosen(@chosen_panel?.turned(degrees)) }
 
@@ -84,34 +94,72 @@ pub fn grab_nearest(event: PointerEvent) {
 }
 
 pub fn grab(index: Int, handle: Handle, event: PointerEvent) {
-  is_busy = @held is not none and event.id != @holding_pointer
+  is_busy = @held is :by_pointer(_) and event.id != @holding_pointer
   if event.button != 0 or is_busy { return }
   place = place_of(event, page.rect("#bench") else return)
   choose(index)
-  @held = Grip { index, panel: laid_out(index), handle, from: place, to: place }
+  @held = :by_pointer(Grip { index, panel: laid_out(index), handle, from: place, to: place })
   @holding_pointer = event.id
   @was_dragged = false
 }
 
 pub fn drag(event: PointerEvent) {
   if event.id != @holding_pointer { return }
-  if edit @held is some(held) and page.rect("#bench") is some(bench) {
+  if edit @held is :by_pointer(held) and page.rect("#bench") is some(bench) {
     held.follow(place_of(event, bench), floor.centimeters_a_pixel(bench.width))
     @was_dragged = held.has_moved
   }
 }
 
 pub fn let_go(event: PointerEvent) {
-  if event.id != @holding_pointer { return }
-  if @held.take() is some(held) and held.has_moved { set_down(held.index, held.outcome()) }
+  if event.id == @holding_pointer and @held is :by_pointer(held) {
+    drop_grip()
+    if held.has_moved { set_down(held.index, held.outcome()) }
+  }
 }
 
 pub fn interrupt(event: PointerEvent) {
-  if event.id == @holding_pointer { drop_grip() }
+  if event.id == @holding_pointer and @held is :by_pointer(_) { drop_grip() }
 }
 
-// Calls off a drag, which leaves the panel where it was.
-pub fn drop_grip() { @held = none }
+// Takes a step for a key that's gone down or is repeating. One whose move was called off does
+// nothing until it's pressed afresh.
+pub fn nudge(key: KeyEvent, step: fn(Panel) -> Panel) {
+  if not key.repeat and @held is not :by_keys(_) {
+    (some(index), some(panel)) = (@chosen, @chosen_panel) else return
+    @held = :by_keys(Nudge { index, panel })
+  }
+
+  if edit @held is :by_keys(held) {
+    if not key.repeat { held.keys.add(key.code) }
+    if held.keys.has(key.code) { held.panel = step(held.panel) }
+  }
+}
+
+pub fn lift_key(key: KeyEvent) {
+  // A Mac never reports a key that came up while ⌘ was down.
+  if key.key == "Meta" { drop_keys() }
+  if edit @held is :by_keys(held) { held.keys.swap_remove(key.code) }
+  if @held is :by_keys(held) and held.keys.is_empty() {
+    drop_grip()
+    set_down(held.index, held.panel)
+  }
+}
+
+// A key that comes up in another window is never reported.
+task drop_keys_on_leaving {
+  loop {
+    await Window.wait_for(["blur"])
+    drop_keys()
+  }
+}
+
+fn drop_keys() {
+  if @held is :by_keys(_) { drop_grip() }
+}
+
+// Calls off a move, which leaves the panel where it was.
+pub fn drop_grip() { @held = :nothing }
 
 pub fn clear() {
   drop_grip()

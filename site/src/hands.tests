@@ -97,10 +97,11 @@ fn Model.check(self, tab: BrowserTab) {
   expect saved.layout == [some(@standing)] and (saved.mark != :unmatched) == @is_lit
 }
 
-// Each game begins just short of a match, which is from 7.3 m to 7.9 m across and 85° to 95°.
+// Each game begins just short of a match, which is from 7.3 m to 7.9 m across and 80° to 100°.
 fn play_game(tab: BrowserTab, edit rng: Rng) -> Model {
-  (x, angle) = [(720, 90), (800, 90), (760, 80), (760, 100)][rng.below(4)]
+  (x, angle) = [(720, 90), (800, 90), (760, 75), (760, 105)][rng.below(4)]
   start = Panel { length: 500, x, y: 350, angle }
+  expect not first_room.accepts([start])
   panels = json.encode([start])
   tab.store(:local, "progress", `{"attempts": [[1, {"layout": ` + panels + `}]]}`)
   tab.press("1")

@@ -14,7 +14,7 @@ pub type Order =
   | slide(Int, Int)
   | turn(Int)
   | put_away
-  | cancel_drag
+  | cancel_move
   | undo
   | redo
   | toggle_strip
@@ -59,7 +59,7 @@ pub live all_commands = general + @for_rack + for_chosen_panel
 live commands = general
   + @for_rack
   + (if hands.chosen_panel is none { [] } else { for_chosen_panel })
-  + (if hands.dragged is none { [] } else { [command(:cancel_drag, "Cancel", "escape")] })
+  + (if hands.is_mid_move { [command(:cancel_move, "Cancel", "escape")] } else { [] })
 
 var listener = shortcuts.Listener()
 
@@ -69,10 +69,10 @@ pub fn press(event: KeyEvent) {
     :compare(spot) => listening.listen(spot, [:hidden, :yours])
     :click(source) => listening.listen(listening.spot, [source])
     :take_out(index) => hands.take_out(index)
-    :slide(dx, dy) => hands.slide(dx, dy)
-    :turn(degrees) => hands.turn(degrees)
+    :slide(dx, dy) => hands.nudge(event, it => it.slid(dx, dy))
+    :turn(degrees) => hands.nudge(event, it => it.turned(degrees))
     :put_away => hands.put_away()
-    :cancel_drag => hands.drop_grip()
+    :cancel_move => hands.drop_grip()
     :undo => hands.undo()
     :redo => hands.redo()
     :toggle_strip => listening.set_strip(not listening.shows_strip)

@@ -1,4 +1,4 @@
-import test_tabs { BrowserTab, css, open_tab }
+import test_tabs { BrowserTab, css, open_tab, wait }
 import ./player { FakeSpeaker, bench, drag, hold, is_dark, line_at, open_to_play_by_ear, press_all }
 import ./speaker { Speaker }
 
@@ -123,4 +123,72 @@ test "a held key turns a panel past a match, and one Undo takes it all back"
   expect where_it_stands(tab) == "Panel 1: 7.5 m across, 3.5 m down, turned 135°" and is_dark(tab)
   tab.click("Undo")
   expect where_it_stands(tab) == "Panel 1: 7.5 m across, 3.5 m down, turned 0°"
+}
+
+test "a key is set down though Shift, Tab or the help came while it was held"
+    with Speaker = FakeSpeaker {} {
+  tab = open_tab("/?room=2")
+  press_all(tab, "2 1")
+  hold(tab, "e", 3)
+  match each(0..3) {
+    0 => tab.key_down("shift")
+    1 => tab.focus("Panel 2: 5.0 m across, 1.5 m down, turned 0°")
+    else => tab.click("How to play")
+  }
+
+  tab.key_up("e")
+  other = open_tab("/?room=2")
+  expect other.count("Panel 1: 5.0 m across, 1.8 m down, turned 15°") == 1
+  expect other.count("Panel 2: 5.0 m across, 1.5 m down, turned 0°") == 1
+}
+
+test "letting go of ⌘ calls off a held key, which a Mac may never report as up"
+    with Speaker = FakeSpeaker {} {
+  tab = open_to_play_by_ear()
+  hold(tab, "right", 26)
+  tab.key_down("meta")
+  tab.key_up("meta")
+  tab.press("left")
+  tab.reload()
+  expect where_it_stands(tab) == upright_at("4.9") and is_dark(tab)
+}
+
+test "going to another room calls off a held key" with Speaker = FakeSpeaker {} {
+  tab = open_to_play_by_ear()
+  hold(tab, "right", 26)
+  tab.click("Room 2")
+  tab.key_up("right")
+  expect tab.count(css(".panel")) == 0
+  tab.click("Room 1")
+  expect where_it_stands(tab) == upright_at("5.0") and is_dark(tab)
+}
+
+test "a drag calls off a held key, whose repeats then leave the drag alone"
+    with Speaker = FakeSpeaker {} {
+  tab = open_tab("/")
+  tab.press("1")
+  hold(tab, "right", 3)
+  tab.point_at(bench, 400.0, 180.0)
+  tab.pointer_down()
+  tab.point_at(bench, 400.0, 600.0)
+  tab.key_repeat("right")
+  tab.key_up("right")
+  tab.pointer_up()
+  expect line_at(tab, ".board") == "250,600 750,600"
+  tab.click("Undo")
+  expect line_at(tab, ".board") == "250,180 750,180"
+}
+
+test "the strip and its counts follow a held key, which is heard only once it's let go"
+    with Speaker = FakeSpeaker {} {
+  tab = open_to_play_by_ear()
+  press_all(tab, "s d")
+  hold(tab, "right", 26)
+  wait(1s)
+  expect tab.texts(css("#station-a .tally")) == ["Sounds the same"] and is_dark(tab)
+  expect tab.count(css(".paired")) == 2 and Speaker.play.calls.size == 1
+  for _ in 0..4 { tab.key_repeat("right") }
+  tab.key_up("right")
+  wait(5s)
+  expect Speaker.play.calls.size == 2
 }
