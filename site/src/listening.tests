@@ -1,6 +1,6 @@
 import random
 import test_tabs { css, open_tab, role, wait }
-import ./player { FakeSpeaker, bench, drag }
+import ./player { FakeSpeaker, bench, drag, hold, is_dark, open_to_play_by_ear }
 import ./rules/ears { clicks_in }
 import ./speaker { Speaker }
 
@@ -122,4 +122,21 @@ test "Repeat keeps to one room if the player picks one" with Speaker = FakeSpeak
   tab.click("Repeat")
   wait(4s)
   expect played() == [[from_a], [from_a], [from_a]]
+}
+
+test "Undo and Redo answer with a click in the player's room" with Speaker = FakeSpeaker {} {
+  tab = open_to_play_by_ear()
+  hold(tab, "right", 45)
+  tab.key_up("right")
+  wait(5s)
+
+  // From A, these are 1.6 m and 6.1 m to the right.
+  for (button, across, echo) in [("Undo", "5.0", (373, 99)), ("Redo", "9.5", (1422, 99))] {
+    earlier = played().size
+    tab.click(button)
+    wait(200ms)
+    expect tab.name_of(css(".panel")) == "Panel 1: {across} m across, 2.5 m down, turned 90°"
+    expect played()[earlier..] == [[echo]] and tab.name_of(css(".sounding")) == "Your room from A"
+    expect is_dark(tab)
+  }
 }
