@@ -1,7 +1,10 @@
+import json
 import random
-import test_tabs { css, open_tab, role, wait }
+import test_tabs { BrowserTab, css, open_tab, role, wait }
 import ./player { FakeSpeaker, bench, drag, hold, is_dark, open_to_play_by_ear }
 import ./rules/ears { clicks_in }
+import ./rules/progress { Progress }
+import ./rules/tour
 import ./speaker { Speaker }
 
 with test_tabs
@@ -138,5 +141,55 @@ test "Undo and Redo answer with a click in the player's room" with Speaker = Fak
     expect tab.name_of(css(".panel")) == "Panel 1: {across} m across, 2.5 m down, turned 90°"
     expect played()[earlier..] == [[echo]] and tab.name_of(css(".sounding")) == "Your room from A"
     expect is_dark(tab)
+  }
+}
+
+fn saved_layout(tab: BrowserTab) -> Layout {
+  text = tab.stored(:local, "progress") else panic("nothing is saved")
+  json.decode<Progress>(text).attempt_at(1, tour.rooms[0]).layout
+}
+
+// One press to the right lights the room. The second matches already, as only a bench that was
+// edited by hand can in the dark, so it's Undo that lights it.
+const benches: List<Str> = [
+  `[{"length": 500, "x": 720, "y": 350, "angle": 90}]`,
+  `[{"length": 500, "x": 790, "y": 350, "angle": 90}]`,
+]
+
+fn store_bench(tab: BrowserTab, panels: Str, is_heard: Bool) {
+  text = `{"attempts": [[1, {"layout": ` + panels + `}]]}`
+  tab.store(:local, "progress", text, is_heard: is_heard)
+}
+
+test "whatever changes the bench is answered once, by the new bench's echoes or by the chime"
+    with Speaker = FakeSpeaker {} {
+  set_time_limit(120s)
+  var rng = random.new(each(0..3))
+  (room, tab) = (tour.rooms[0], open_tab("/?room=1"))
+  controls: List<Str> = ["Panel 1", "Turn left", "Put away", "Undo", "Redo"]
+  for game_number in 0..6 {
+    store_bench(tab, benches[game_number % 2], true)
+    from = Spot.all[rng.below(3)]
+    tab.click("Your room from {from.letter}")
+    tab.press("1")
+    wait(5s)
+    for _ in 0..12 {
+      // Now and then, another tab changes the bench without this one hearing.
+      if rng.below(10) == 0 and is_dark(tab) { store_bench(tab, benches[0], false) }
+      (before, was_dark, earlier) = (saved_layout(tab), is_dark(tab), Speaker.play.calls.size)
+      step = (controls + ["right", "backspace", "ctrl+z", "ctrl+z", "ctrl+shift+z"])[rng.below(10)]
+      if not controls.has(step) { tab.press(step) } else if tab.is_enabled(step) { tab.click(step) }
+      wait(5s)
+
+      (after, calls) = (saved_layout(tab), Speaker.play.calls)
+      sounds = calls[earlier..].map(call => call.args.sound)
+      if was_dark and not is_dark(tab) {
+        expect sounds == [synth.chime()]
+      } else if after != before {
+        expect sounds == [synth.click_and_echoes(room.echoes_of(standing(after), from))]
+      } else if step is "Undo" | "Redo" | "ctrl+z" | "ctrl+shift+z" {
+        expect sounds.is_empty()
+      }
+    }
   }
 }
