@@ -34,6 +34,7 @@ The **echo strip** shows each echo as a tick, and **Hint** marks where one could
 - A match is judged when a panel is set down, and never while it's passing through. The room then stays lit until you start it over.
 - A press of an arrow, Q or E is one move, however long it's held, and works like a drag. The panel follows, and is set down, judged and saved when the last of those keys comes up. One Undo takes it all back.
 - Escape, leaving the window or making another move calls a held key off, and the panel goes back. So does letting go of ⌘, since a Mac hides the keys that came up under it. A key that's still down then does nothing until it's pressed afresh.
+- A move answers with a click in your room, unless Repeat is on, or with a chime if it lights the room. So do Undo and Redo, whenever they change the bench.
 - With the strip off, a spot's pairs are counted only once you've heard both rooms from it as they stand.
 - A match is by ear if neither the dark room's ticks nor a hint has been on show since the room was last started over, in any tab. A room keeps its best mark.
 - In a tab that has missed another's saves, a move changes only its own panel, and Undo and Redo leave the newer bench alone.

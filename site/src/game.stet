@@ -51,12 +51,15 @@ pub fn start_over() {
 }
 
 // The step is taken on what's saved now, which another tab may have changed unheard. If that tab
-// started over, the help that's still on show in this one has to be noted again.
-fn record(step: Step) {
+// started over, the help that's still on show in this one has to be noted again. It returns
+// whether the step changed the saved bench.
+fn record(step: Step) -> ignorable Bool {
   (room_number, its_room, had_help) = (@number, @hidden, @current.had_help)
   @saved.change(it => {
     if had_help { it.record(room_number, its_room, :note_help) }
+    before = it.attempt_at(room_number, its_room)
     it.record(room_number, its_room, step)
+    it.attempt_at(room_number, its_room).layout != before.layout
   })
 }
 
@@ -69,12 +72,13 @@ pub fn set_panel(index: Int, placed: Panel?) {
 
 pub fn note_help() { record(:note_help) }
 
-pub fn step_back() {
+// These two return whether they changed the bench.
+pub fn step_back() -> Bool {
   var layout = copy @current.layout
-  if @history.undo(edit layout) { record(:restore(@current.layout, layout)) }
+  @history.undo(edit layout) and record(:restore(@current.layout, layout))
 }
 
-pub fn step_forward() {
+pub fn step_forward() -> Bool {
   var layout = copy @current.layout
-  if @history.redo(edit layout) { record(:restore(@current.layout, layout)) }
+  @history.redo(edit layout) and record(:restore(@current.layout, layout))
 }

@@ -64,12 +64,14 @@ pub fn put_away() { set_chosen(none) }
 
 pub fn undo() {
   drop_grip()
-  game.step_back()
+  was_lit = game.current.is_lit
+  if game.step_back() { answer(was_lit) }
 }
 
 pub fn redo() {
   drop_grip()
-  game.step_forward()
+  was_lit = game.current.is_lit
+  if game.step_forward() { answer(was_lit) }
 }
 
 fn set_chosen(placed: Panel?) {
@@ -80,6 +82,11 @@ fn set_chosen(placed: Panel?) {
 fn set_down(index: Int, placed: Panel?) {
   was_lit = game.current.is_lit
   game.set_panel(index, placed)
+  answer(was_lit)
+}
+
+// Lets the player hear what a move did, and see the room if it has just been lit.
+fn answer(was_lit: Bool) {
   has_lit_room = game.current.is_lit and not was_lit
   listening.answer_move(has_lit_room)
 
