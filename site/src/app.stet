@@ -9,15 +9,19 @@ import ./help { Help }
 import ./hints
 import ./keys
 import ./listening
+import ./lit_room { LitRoom }
 import ./room_picker { RoomPicker }
 import ./rules/aids
 import ./rules/attempt { Attempt }
+import ./rules/catalog
+import ./rules/echoes
 import ./rules/hint
 import ./rules/pairing { Comparison }
 import ./rules/progress { Progress }
 import ./rules/room { Room }
 import ./speaker { Speaker, WebAudio }
 import ./stations { Stations }
+import ./strip { Strip }
 
 with Speaker = WebAudio {}
 
@@ -32,6 +36,16 @@ claim never uses Storage.set except [game.record, listening.set_strip]
 claim never uses Comparison.hidden_ticks except [aids.ticks_on_show, aids.hint_on_show, hint.choose]
 claim never uses Comparison.built_ticks except [aids.ticks_on_show, aids.hint_on_show, hint.choose]
 claim never uses hint.choose except [hints.ask]
+
+// Without help, a dark room's echoes are only heard. They go to the click, the strip, a hint and a
+// spot's tally. No other view may work them out, and only the bench and a lit room trace paths.
+claim never uses listening.comparison_at except [
+  listening.click_once, Strip, hints.shown, stations.Tally,
+]
+claim never uses Room.echoes_of except [
+  listening.compare_all, hint.choose, Room.accepts, catalog.room,
+]
+claim never uses echoes.reflections except [Room.echoes_of, catalog.room, bench.Paths, LitRoom]
 
 // How well the rooms compare follows a drag, so it would lead the player to a match. Only a spot's
 // tally may say, which waits until they've listened or had help, and the headline of a lit room.

@@ -55,7 +55,7 @@ pub view DarkRoom() {
 }
 
 fn caption() -> Text {
-  if hints.shown is some(hint) { return hints.in_words(hint) }
+  if hints.shown() is some(hint) { return hints.in_words(hint) }
   if listening.has_begun { return "" }
   "There are walls here that you can't see. Put on headphones, and click a spot."
 }

@@ -9,10 +9,11 @@ import ./strip { describe }
 
 var asked: Hint? = none
 
-pub live shown =
-  aids.hint_on_show(game.current, listening.comparison_at(listening.spot), listening.spot, @asked)
-
 pub live can_ask = not game.current.is_lit
+
+pub fn shown() -> Hint? {
+  aids.hint_on_show(game.current, listening.comparison_at(listening.spot), listening.spot, @asked)
+}
 
 pub fn ask() {
   if not @can_ask { return }
@@ -32,7 +33,7 @@ pub fn in_words(it: Hint) -> Text {
 }
 
 pub view HintMarks() {
-  if @shown is some(it) and it.fault == :missing {
+  if shown() is some(it) and it.fault == :missing {
     place = game.hidden.place_of(it.spot)
     <g class="hint" transform="translate({place.x} {place.y})">
       <circle r={it.echo.distance}/>

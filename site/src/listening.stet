@@ -31,9 +31,14 @@ var heard_layouts = Map<Spot, Layout>()
 live strip_choice = storage.slot("strip", true)
 pub live shows_strip = @strip_choice.value
 
-live comparisons = Spot.all.map(from => game.hidden.compare(standing(hands.layout), from))
+live comparisons = compare_all()
 
 pub live has_begun = Spot.all.any(from => has_heard(from))
+
+// This has a name so that a claim in app.stet can allow it.
+fn compare_all() -> List<Comparison> {
+  Spot.all.map(from => game.hidden.compare(standing(hands.layout), from))
+}
 
 pub fn comparison_at(from: Spot) -> Comparison { @comparisons[Int(from)] }
 

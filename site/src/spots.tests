@@ -1,4 +1,6 @@
 import test_tabs { BrowserTab, css, open_tab, wait }
+import ./player { FakeSpeaker }
+import ./speaker { Speaker }
 
 with test_tabs
 
@@ -41,4 +43,25 @@ test "a path meets its panel square on, and flashes there as its echo is heard" 
   // The panel runs from (283, 55) to (717, 305), which is 283 cm from B.
   expect (read(tab, ".path", "x2"), read(tab, ".path", "y2")) == ("141", "-245")
   expect timing(tab, ".flash") == 660
+}
+
+test "without help, a click in the dark room adds one ring to the page, and nothing else"
+    with Speaker = FakeSpeaker {} {
+  tab = open_tab("/?room=8")
+  tab.click("Echo strip")
+  outside = tab.count(css("main *")) - tab.count(css("#dark-room *"))
+  tab.click("Dark room from A")
+  words = tab.screen()
+  expect tab.texts(css(".tally"))
+    == ["Listen to your room to compare", "Not heard yet", "Not heard yet"]
+
+  // The echoes are at 1.2, 2.0, 3.4, 4.1 and 4.9 m, and the click lasts 1654 ms.
+  for _ in 0..16 {
+    parts = [".grid", ".grid line", ".spot", ".spot *", "g:has(> .ring)", ".ring"]
+    counts = parts.map(part => tab.count(css("#dark-room {part}")))
+    expect counts == [1, 19, 3, 12, 1, 1] and tab.count(css("#dark-room *")) == counts.sum()
+    expect read(tab, ".ring", "r") == "709"
+    expect tab.count(css("main *")) == outside + counts.sum() and tab.screen() == words
+    wait(100ms)
+  }
 }
