@@ -6,18 +6,9 @@ It's written in Stet, whose pages are experimental. It has been tried only in Ch
 
     stet run --watch    # serves it at http://127.0.0.1:8080
     stet test           # checks the code and runs its tests
-    stet test --scripts # also listens to the built page, which needs Python 3 and Chromium
+    stet test --scripts # also listens to and watches the built page, which needs Python 3 and Chromium
     stet prove          # proves its claims
     stet release        # writes the site to site/dist
-
-## Open questions
-
-The spec doesn't settle these, so each is left as it was built.
-
-1. **Should stacked panels of different lengths always sound like one?** A panel's ends are rounded to whole centimeters, so two at one angle may cross very slightly. In rare places they then give two echoes, or none. In room 6, put panels 1 and 4 at 4.6 m across, 3.5 m down and 20°, and B hears two. Exact ends would mend it, but could change some of the grown rooms, and so their links.
-2. **Should a click's length be the same in every room?** The ring and the strip's sweep stop 2.2 m past the farthest echo of either room. So they show one of the dark room's distances, and that isn't counted as help. A fixed length would hide it, and slow every comparison.
-3. **Should a bench that was edited by hand be judged as the page opens?** If it matches, it stays dark until its next move, and Hint does nothing. Judging it at once would give a pasted bench a match by ear.
-4. **Should saves outlast a crash?** A browser that's killed can lose its last minute of them, and two tabs that save within a few milliseconds can lose a move. Stet's `storage.records` would mend the first, and the second for different rooms. Everyone's progress would have to be moved there, where older builds wouldn't find it.
 
 ## How to play
 
@@ -36,9 +27,17 @@ The **echo strip** shows each echo as a tick, and **Hint** marks where one could
 - Escape, leaving the window or making another move calls a held key off, and the panel goes back. So does letting go of ⌘, since a Mac hides the keys that came up under it. A key that's still down then does nothing until it's pressed afresh.
 - A move answers with a click in your room, unless Repeat is on, or with a chime if it lights the room. So do Undo and Redo, whenever they change the bench.
 - With the strip off, a spot's pairs are counted only once you've heard both rooms from it as they stand.
+- Without the strip or a hint, nothing drawn gives away a dark room's echoes, apart from those counts and the ring's reach. A click's ring and sweep stop 2.2 m past the farthest echo of either room, and that isn't help.
 - A match is by ear if neither the dark room's ticks nor a hint has been on show since the room was last started over, in any tab. A room keeps its best mark.
+- Starting over forgets the help, even after the room was seen lit. The page can't know what a player remembers.
 - In a tab that has missed another's saves, a move changes only its own panel, and Undo and Redo leave the newer bench alone.
 - A room's number always gives the same spots and walls, since links and saved benches rely on that.
+
+## Limits
+
+- Stacked panels of different lengths may, in rare places, give two echoes or none, since their ends are rounded to whole centimeters. Exact ends could change the grown rooms, and keeping each room's link matters more.
+- A bench that was edited by hand isn't judged until its next move. If it matches, it stays dark until then, and Hint does nothing.
+- A crash, or two tabs saving at one instant, can lose the latest moves.
 
 ## What's proved
 
@@ -67,16 +66,17 @@ These hold for every input to the functions in site/src/rules.
 
 **The page's handlers.** The compiler checks the claims in app.stet for every handler, action and task, including any that's added later.
 
-- Nothing but `game.record` saves progress, and the bench is read from what it saves. So a drag, a key, Undo and Redo all get the judging above. That it's given the open room and the right step is only tested.
+- Nothing but `game.record` saves progress, and the bench is read from what it saves. So a drag, a key, Undo and Redo all get the judging above. That it's given the open room and the right step, and only once a panel is set down, is only tested.
 - Ticks and hints are made only by the functions that hold them back, and by `hints.ask`, which keeps its hint in a private var. That they're given the open room's attempt is only tested.
 - Besides the judging and the hint, only a spot's count and the headline can ask how many echoes pair, or whether the rooms match. That those two wait until they may say is only tested.
-- No claim says what a view draws. One could still draw the dark room's echoes or walls directly, and only tests look for that.
+- Only the click, the strip, a hint and a spot's count are handed the two rooms' echoes. Besides those, the judging and the growing of rooms, only the bench's paths and a lit room can work out an echo.
+- No claim says what a view draws. One of those could still show too much, and any view can read the hidden walls. Only tests look for that.
 
 ## What's checked as it runs
 
 - A saved panel that can't be read, or is off the floor, goes back in the rack, and the rest is kept. The page starts afresh only if it can find no list of attempts.
 - A saved attempt with the wrong panels for its room is set aside, apart from its mark, and a move that would make one is refused.
-- The rest of a saved attempt is trusted. One that was edited by hand isn't judged until its next move.
+- The rest of a saved attempt is trusted.
 
 ## What's only tested
 
@@ -84,6 +84,9 @@ These hold for every input to the functions in site/src/rules.
 - That all 999 rooms are fair: every wall can be heard, and each spot's echoes are at least 40 cm apart. A fingerprint pins every room's name, spots and panels.
 - The sound. Tests find the clicks in the samples, and check their timing and balance. test/sound.py plays the built page in Chromium, with Web Audio's output going to a recording, and checks what each ear gets. No test reaches a real sound device, and nobody has yet judged the sound by ear.
 - That the help does get noted, so that ticks and hints appear, and that the strip's live counts never show without it. Random games in two tabs check the lighting and the marks against what was on the screens.
+- That a held key is one move, and that a panel passing through a match lights nothing. Random keys are held, overlapped and called off against a model. Random moves check that each change to the bench is answered once.
+- That without the strip, a count shows just when it's been listened for. Random games check each count against what was played.
+- That nothing else on the page gives a dark room away. test/twins.py plays two rooms that differ only in their hidden walls, by the keys, and compares their whole markup after every change.
 - All else that the page draws and does: the ticks, counts, paths, hints and overlay, which panel a press takes, dragging by mouse and finger, interrupted drags, the keys, Repeat, undo, saving, salvaging what's damaged, and two tabs at once.
 
 The hidden walls aren't drawn until a match, but they're in the page's code for anyone who looks.
