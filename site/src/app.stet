@@ -40,11 +40,19 @@ claim never uses hint.choose except [hints.ask]
 // Without help, a dark room's echoes are only heard. They go to the click, the strip, a hint and a
 // spot's tally. No other view may work them out, and only the bench and a lit room trace paths.
 claim never uses listening.comparison_at except [
-  listening.click_once, Strip, hints.shown, stations.Tally,
+  listening.click_once,
+  Strip,
+  hints.shown,
+  stations.Tally,
 ]
+
 claim never uses Room.echoes_of except [
-  listening.compare_all, hint.choose, Room.accepts, catalog.room,
+  listening.compare_all,
+  hint.choose,
+  Room.accepts,
+  catalog.room,
 ]
+
 claim never uses echoes.reflections except [Room.echoes_of, catalog.room, bench.Paths, LitRoom]
 
 // How well the rooms compare follows a drag, so it would lead the player to a match. Only a spot's
