@@ -69,8 +69,8 @@ These hold for every input to the functions in site/src/rules.
 - Nothing but `game.record` saves progress, and the bench is read from what it saves. So a drag, a key, Undo and Redo all get the judging above. That it's given the open room and the right step, and only once a panel is set down, is only tested.
 - Ticks and hints are made only by the functions that hold them back, and by `hints.ask`, which keeps its hint in a private var. That they're given the open room's attempt is only tested.
 - Besides the judging and the hint, only a spot's count and the headline can ask how many echoes pair, or whether the rooms match. That those two wait until they may say is only tested.
-- Only the click, the strip, a hint and a spot's count are handed the two rooms' echoes. Besides those, the judging and the growing of rooms, only the bench's paths and a lit room can work out an echo.
-- No claim says what a view draws. One of those could still show too much, and any view can read the hidden walls. Only tests look for that.
+- Only the click, the strip, a hint and a spot's count can ask listening.stet for the two rooms' echoes. No view can work out echoes of its own, apart from the bench's paths and a lit room.
+- No claim says what a view draws. One of those could still show too much, listening.stet could hand the echoes out another way, and any view can read the hidden walls. Only tests look for that.
 
 ## What's checked as it runs
 
