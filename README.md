@@ -14,6 +14,8 @@ It's written in Stet, whose pages are experimental. It has been tried only in Ch
 
 Wear headphones, and click a spot in the dark room. A later echo is a farther wall, and the ear that hears it says which side. Take a panel from the rack, drag it to slide it, and drag an end to turn it. **Both** plays the two rooms in turn, and **Repeat** keeps them going while you work, or just one of them if you click in it.
 
+To listen closely, pick one echo with a card's **Earlier** and **Later**, and choose the panel that's to give it. **Together** plays both rooms on one clock, with yours higher, so you can slide the panel until the two land as one. If the panel is silent, the bench says why.
+
 The **echo strip** shows each echo as a tick, and **Hint** marks where one could have come from. Match a room without either, and it's marked as matched by ear. **How to play** has sounds to practice on, and the keys. Your benches are saved in the browser, and a room's address opens the same room for a friend.
 
 ## The rules
@@ -32,6 +34,19 @@ The **echo strip** shows each echo as a tick, and **Hint** marks where one could
 - Starting over forgets the help, even after the room was seen lit. The page can't know what a player remembers.
 - In a tab that has missed another's saves, a move changes only its own panel, and Undo and Redo leave the newer bench alone.
 - A room's number always gives the same spots and walls, since links and saved benches rely on that.
+
+**Listening closely.**
+
+- An echo that's heard alone or in Together is one that the whole click gives, with the same delay and side. A room still matches only on all of its echoes, from all three spots.
+- Each spot has a pick: All echoes, or a number up to the room's number of panels, where Echo 1 is the dark room's nearest. Picks aren't saved. Leaving the room or starting over returns them all to All echoes, and a hint returns its own spot's.
+- A step, or a press on a dark room's tick, moves you to that spot and clicks in the dark room. If Repeat is on, it starts again from there with the same rooms instead. Comma and period step the spot where you stand, and do nothing past either end.
+- While an echo is picked, the dark room gives that one alone, if it has so many. Your room gives only the chosen panel's, and only its path flashes. Other panels still block it, and panels that share an echo each give it. The ring, the sweep and the beat are those of a whole click.
+- Such a click doesn't count as hearing a room, so it earns no count and shows none of the dark room's ticks. A count that was earned before stays for as long as it would have.
+- Together is one click, and then both rooms' echoes, with yours an octave higher. If they would overload, the whole sound is turned down. With All echoes, it counts as hearing both rooms.
+- Repeat keeps to Together as it keeps to one room: until you click another way, or take a hint, after which it plays both in turn.
+- If the chosen panel stands on the floor and gives no echo where you stand, the bench gives the first reason that applies: a panel runs through the spot, the chosen one doesn't face it, or a panel is in the way. It names the lowest-numbered panel that would do. A blocked path is drawn up to the nearest panel in its way, which may be another.
+- Your ticks carry their panels' numbers, the lowest if an echo is shared. The picked tick stands out, and so does the chosen panel's on every strip, pick or no pick.
+- Picks, Together and the reasons aren't help.
 
 ## Limits
 
