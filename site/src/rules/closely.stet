@@ -1,0 +1,79 @@
+// Listening closely: one of the dark room's echoes, against the echo of one of the player's panels.
+import ./attempt { standing }
+import ./echoes { Echo, has_clear_path, reflections }
+import ./geometry { Point, Wall }
+import ./panel { Panel }
+import ./places { Blend, is_clear_reflection, reflect_together }
+import ./room { Room, Spot }
+
+// Echo 1 is the dark room's nearest. The numbers run up to the room's number of panels, and not of
+// echoes, which the page mustn't give away. 0 is all of them.
+pub type Pick = Int where it >= 0
+
+pub const all_echoes = 0
+
+// What comes back from one click in each room.
+pub data Returns { hidden: List<Echo>, built: List<Echo> }
+
+pub fn returns(room: Room, layout: [Panel?], spot: Spot, pick: Pick, chosen: Int?) -> Returns {
+  spec whole = room.compare(standing(layout), spot)
+
+  // Listening closely never adds an echo, moves one or unblocks one.
+  claim every echo in result.hidden { whole.hidden.has(echo) }
+  claim every echo in result.built { whole.built.has(echo) }
+
+  claim if pick == all_echoes {
+    result.hidden == whole.hidden and result.built == whole.built
+  } else {
+    result.hidden.size <= 1
+      and result.hidden.first() == whole.hidden.get(pick - 1)
+      and result.built.size <= 1
+      and result.built.first() == echo_of(layout, chosen, room.place_of(spot))
+  }
+
+  hidden = room.echoes_of(room.panels, spot)
+  if pick == all_echoes {
+    return Returns { hidden, built: room.echoes_of(standing(layout), spot) }
+  }
+
+  Returns {
+    hidden: alone(hidden.get(pick - 1)),
+    built: alone(echo_of(layout, chosen, room.place_of(spot))),
+  }
+}
+
+fn alone(echo: Echo?) -> List<Echo> {
+  if echo is some(it) { [it] } else { [] }
+}
+
+pub fn walls_of(layout: [Panel?]) -> List<Wall> { standing(layout).map(panel => panel.wall()) }
+
+// This is none unless a panel is chosen, and stands on the floor.
+pub fn wall_at(layout: [Panel?], chosen: Int?) -> Wall? {
+  claim result
+    == if chosen is some(index) and layout.get(index) is some(some(panel)) {
+      some(panel.wall())
+    } else {
+      none
+    }
+
+  (try layout.get(try chosen))?.wall()
+}
+
+// The chosen panel's echo is looked up among the whole click's, so that panels which share one give
+// the very same.
+fn echo_of(layout: [Panel?], chosen: Int?, spot: Point) -> Echo? {
+  spec all = walls_of(layout)
+  claim (result is not none)
+    == (wall_at(layout, chosen) is some(it)
+      and any at: Blend { is_clear_reflection(all, it, spot, at) })
+  claim if result is some(echo) and wall_at(layout, chosen) is some(it) {
+    any found in reflections(all, spot) {
+      found.echo == echo and reflect_together(all[found.wall], it, spot)
+    }
+  }
+
+  (walls, wall) = (walls_of(layout), try wall_at(layout, chosen))
+  if not has_clear_path(walls, try walls.find(wall), spot) { return none }
+  reflections(walls, spot).first_where(found => walls[found.wall].shares_path(wall, spot))?.echo
+}
