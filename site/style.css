@@ -22,7 +22,7 @@ html, body { background: var(--night); color: var(--ink) }
   display: grid;
   gap: 12px;
   box-sizing: border-box;
-  width: min(100%, max(1020px, (100dvh - 385px) * 2.81 + 56px));
+  width: min(100%, max(1020px, (100dvh - 402px) * 2.81 + 56px));
   margin-inline: auto;
   padding: 12px 20px;
   background: none;

@@ -14,6 +14,7 @@ import ./room_picker { RoomPicker }
 import ./rules/aids
 import ./rules/attempt { Attempt }
 import ./rules/catalog
+import ./rules/closely
 import ./rules/echoes
 import ./rules/hint
 import ./rules/pairing { Comparison }
@@ -46,14 +47,23 @@ claim never uses listening.comparison_at except [
   stations.Tally,
 ]
 
+claim never uses closely.returns except [listening.click_once]
+
 claim never uses Room.echoes_of except [
   listening.compare_all,
+  closely.returns,
   hint.choose,
   Room.accepts,
   catalog.room,
 ]
 
-claim never uses echoes.reflections except [Room.echoes_of, catalog.room, bench.Paths, LitRoom]
+claim never uses echoes.reflections except [
+  Room.echoes_of,
+  closely.returns,
+  catalog.room,
+  bench.Paths,
+  LitRoom,
+]
 
 // How well the rooms compare follows a drag, so it would lead the player to a match. Only a spot's
 // tally may say, which waits until they've listened or had help, and the headline of a lit room.

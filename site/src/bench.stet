@@ -4,10 +4,11 @@ import ./floor { Grid, WallLine, meters }
 import ./game
 import ./hands
 import ./hints { HintMarks }
-import ./listening
+import ./listening { Click }
 import ./rules/attempt { standing }
+import ./rules/closely { all_echoes, wall_at, walls_of }
 import ./rules/echoes { reflections }
-import ./rules/geometry { Wall }
+import ./rules/geometry { Point, Wall }
 import ./rules/synth
 import ./spots { Spots }
 import ./rules/panel { Panel, turn_step }
@@ -54,20 +55,25 @@ fn caption() -> Text {
 
 // The path of each echo in the player's room, from where they stand. It flashes as it's heard.
 view Paths() {
-  live walls = standing(hands.layout).map(panel => panel.wall())
+  live walls = walls_of(hands.layout)
   live place = game.hidden.place_of(listening.spot)
 
   <g class="paths" transform="translate({@place.x} {@place.y})">
     for found in reflections(@walls, @place) key found.wall {
       (x, y) = @walls[found.wall].reach(@place)
       <line class="path" x2={x.round()} y2={y.round()}/>
-      if listening.click_in(:yours) is some(click) {
+      if listening.click_in(:yours) is some(click) and is_heard(click, @walls[found.wall], @place) {
         <g key={click.id} transform="translate({x} {y})">
           <circle class="flash" r="46" style.animation-delay="{synth.delay(found.echo.distance)}s"/>
         </g>
       }
     }
   </g>
+}
+
+fn is_heard(click: Click, wall: Wall, place: Point) -> Bool {
+  click.pick == all_echoes
+    or (wall_at(hands.layout, click.chosen) is some(chosen) and chosen.shares_path(wall, place))
 }
 
 // The panels' unseen margins overlap, so a press on any of them goes to the nearest panel. It's

@@ -20,6 +20,7 @@ pub fn ask() {
   best = hint.choose(game.hidden, standing(hands.layout), listening.spot) else return
   @asked = best
   game.note_help()
+  listening.forget_pick(best.spot)
   listening.point_out(best.spot, if best.fault == :missing { :hidden } else { :yours })
 }
 

@@ -10,6 +10,7 @@ import ./rules/room { Spot }
 pub type Order =
   | compare(Spot)
   | click(Source)
+  | step(Int)
   | take_out(Int)
   | slide(Int, Int)
   | turn(Int)
@@ -29,6 +30,8 @@ const general: List<Command<Order>> = [
   command(:compare(:c), "Both rooms from C", "c"),
   command(:click(:hidden), "Click in the dark room", "d"),
   command(:click(:yours), "Click in your room", "y"),
+  command(:step(-1), "Earlier echo", ","),
+  command(:step(1), "Later echo", "."),
   command(:toggle_repeat, "Repeat", "r"),
   command(:toggle_strip, "Echo strip", "s"),
   command(:hint, "Hint", "h"),
@@ -68,6 +71,7 @@ pub fn press(event: KeyEvent) {
   match order {
     :compare(spot) => listening.listen(spot, [:hidden, :yours])
     :click(source) => listening.listen(listening.spot, [source])
+    :step(by) => listening.step(listening.spot, by)
     :take_out(index) => hands.take_out(index)
     :slide(dx, dy) => hands.nudge(event, it => it.slid(dx, dy))
     :turn(degrees) => hands.nudge(event, it => it.turned(degrees))

@@ -1,8 +1,10 @@
-// Where the player stands, and the click that's sounding.
+// Where the player stands, the echo that they've picked at each spot, and the click that's
+// sounding.
 import storage
 import ./game
 import ./hands
 import ./rules/attempt { Layout, standing }
+import ./rules/closely { Pick, all_echoes }
 import ./rules/pairing { Comparison }
 import ./rules/room { Spot }
 import ./rules/synth { Sound }
@@ -11,8 +13,9 @@ import ./speaker { Speaker }
 pub type Source = hidden | yours
 
 // A click lasts until it has had time to come back from `reach` centimeters away. `id` tells it
-// from the click before, so that its animations start afresh.
-pub data Click { id: Int, spot: Spot, source: Source, reach: Int }
+// from the click before, so that its animations start afresh. `pick` and `chosen` are as they
+// were when it was made.
+pub data Click { id: Int, spot: Spot, source: Source, reach: Int, pick: Pick, chosen: Int? }
 
 // The pause after the last echo, as a distance.
 const rest = 220
@@ -22,7 +25,13 @@ pub var sounding: Click? = none
 pub var repeats = false
 pub var is_soundless = false
 
+// Whether there's been a click in the dark room, even for just one echo.
+var has_clicked = false
 var click_count = 0
+var picks = Map<Spot, Pick>()
+
+// The rooms that Repeat goes on with.
+var repeated: List<Source> = []
 
 // The spots that the dark room has been heard from, and the bench as it was last heard from each.
 var heard = Set<Spot>()
@@ -33,7 +42,7 @@ pub live shows_strip = @strip_choice.value
 
 live comparisons = compare_all()
 
-pub live has_begun = Spot.all.any(from => has_heard(from))
+pub live has_begun = @has_clicked or game.current.is_lit
 
 // This has a name so that a claim in app.stet can allow it.
 fn compare_all() -> List<Comparison> {
@@ -64,7 +73,9 @@ task note_ticks_seen {
 }
 
 // The strip also makes the counts follow each move, so they rely on that too.
-tested claim if @shows_strip and @has_begun { game.current.had_help or game.current.is_lit }
+tested claim if @shows_strip and Spot.all.any(from => has_heard(from)) {
+  game.current.had_help or game.current.is_lit
+}
 
 pub fn click_in(source: Source) -> Click? {
   if @sounding is some(click) and click.source == source { click } else { none }
@@ -78,15 +89,33 @@ pub fn point_out(from: Spot, source: Source, after: Duration = 0s) {
   sound_clicks(from, [source], [:hidden, :yours], after: after)
 }
 
-action sound_clicks(from: Spot, first: List<Source>, repeated: List<Source>, after: Duration = 0s) {
+pub fn pick_at(from: Spot) -> Pick { @picks.get(from) else all_echoes }
+
+pub fn can_step(from: Spot, by: Int) -> Bool {
+  all_echoes <= pick_at(from) + by <= game.hidden.panels.size
+}
+
+pub fn step(from: Spot, by: Int) {
+  if can_step(from, by) { pick_echo(from, pick_at(from) + by) }
+}
+
+fn pick_echo(from: Spot, pick: Pick) {
+  @picks[from] = pick
+  if @repeats { listen(from, @repeated) } else { point_out(from, :hidden) }
+}
+
+pub fn forget_pick(from: Spot) { @picks[from] = all_echoes }
+
+action sound_clicks(from: Spot, first: List<Source>, later: List<Source>, after: Duration = 0s) {
   restart if running
 
   @spot = from
+  @repeated = later
   @sounding = none
   if after > 0s { await sleep(after) }
   for source in first { await click_once(from, source) }
   while @repeats {
-    for source in repeated { await click_once(from, source) }
+    for source in later { await click_once(from, source) }
   }
 
   @sounding = none
@@ -95,20 +124,21 @@ action sound_clicks(from: Spot, first: List<Source>, repeated: List<Source>, aft
 fn click_once(from: Spot, source: Source) {
   compared = comparison_at(from)
 
-  // Both rooms get the same time, which keeps a steady beat between them.
+  // Both rooms get the same time whatever is picked, which keeps a steady beat between them.
   reach = ((compared.hidden + compared.built).map(echo => Int(echo.distance)).max() else 0) + rest
   @click_count += 1
-  @sounding = Click { id: @click_count, spot: from, source, reach }
-  match source {
-    :hidden => {
-      play(synth.click_and_echoes(compared.hidden))
-      @heard.add(from)
-    }
-    :yours => {
-      play(synth.click_and_echoes(compared.built))
-      @heard_layouts[from] = hands.layout
-    }
-  }
+  (pick, chosen) = (pick_at(from), hands.chosen)
+  @sounding = Click { id: @click_count, spot: from, source, reach, pick, chosen }
+  returned = closely.returns(game.hidden, hands.layout, from, pick, chosen)
+  play(match source {
+    :hidden => synth.click_and_echoes(returned.hidden)
+    :yours => synth.click_and_echoes(returned.built)
+  })
+
+  // Only a whole click counts as hearing a room.
+  if source != :yours { @has_clicked = true }
+  if source != :yours and pick == all_echoes { @heard.add(from) }
+  if source != :hidden and pick == all_echoes { @heard_layouts[from] = hands.layout }
 
   await sleep(Duration.from_ms((synth.delay(reach) * 1000.0).to_int_clamped(0, 10_000)))
 }
@@ -123,6 +153,8 @@ pub fn set_repeats(is_on: Bool) {
 pub fn forget() {
   fall_silent()
   @spot = :a
+  @has_clicked = false
+  @picks.clear()
   @heard.clear()
   @heard_layouts.clear()
 }

@@ -1,5 +1,7 @@
 // Steps that the page tests share.
 import test_tabs { BrowserTab, css, open_tab }
+import ./rules/ears { clicks_in }
+import ./rules/room { Spot }
 import ./rules/synth { Sound }
 import ./speaker { Speaker }
 
@@ -55,3 +57,19 @@ pub fn open_to_play_by_ear() -> BrowserTab {
 }
 
 pub fn is_dark(tab: BrowserTab) -> Bool { tab.count(css(".lit, .hidden-wall")) == 0 }
+
+pub fn open_without_strip(room: Int) -> BrowserTab {
+  tab = open_tab("/?room={room}")
+  tab.press("s")
+  tab
+}
+
+// The echoes of the latest sound, as their delays in milliseconds and how far right they were.
+pub fn last_played() -> List<(Int, Int)> {
+  calls = Speaker.play.calls
+  clicks_in(calls[calls.size - 1].args.sound)[1..].map(it => (it.ms, it.percent_right))
+}
+
+pub fn picks(tab: BrowserTab) -> List<Text> { tab.texts(css(".pick")) }
+
+pub fn tally(tab: BrowserTab, spot: Spot) -> Text { tab.texts(css(".tally"))[Int(spot)] }

@@ -2,7 +2,7 @@
 
 .station {
   display: grid;
-  gap: 8px;
+  gap: 6px;
   align-content: start;
   padding: 10px 12px 12px;
   border: 1px solid var(--edge);
@@ -31,12 +31,16 @@ h3 {
 .tally.counted { color: var(--ink) }
 .tally.matched { color: var(--paired) }
 
+.picker { display: grid; grid-template-columns: repeat(3, 1fr); gap: 6px; align-items: center }
+.pick { margin: 0; color: var(--faint); font-size: 0.875rem; text-align: center }
+.pick.single { color: var(--hidden); font-weight: 600 }
+
 .buttons { display: flex; flex-wrap: wrap; gap: 6px }
-.buttons button { flex: auto; padding-inline: 6px; background: #222a39 }
-.buttons button:hover { background: #2d374b }
+.station button { flex: auto; padding-inline: 6px; background: #222a39 }
+.station button:enabled:hover { background: #2d374b }
 .from-hidden { --tint: var(--hidden); color: var(--tint) }
 .from-yours { --tint: var(--yours); color: var(--tint) }
-.buttons button.sounding { background: var(--tint); color: var(--night) }
+.station .buttons .sounding { background: var(--tint); color: var(--night) }
 
 /* The cards scroll sideways when they won't fit, so that any strip can be watched beside the bench. */
 @media (max-width: 960px) {

@@ -1,6 +1,7 @@
 // A card for each spot, with how the rooms compare there and the buttons that click from it.
 import icons { Icon }
 import ./listening { Source }
+import ./rules/closely { all_echoes }
 import ./rules/pairing { Comparison }
 import ./rules/room { Spot }
 import ./strip { Strip }
@@ -23,6 +24,7 @@ view Station(spot: Spot) {
       <Tally spot={spot}/>
     </div>
     if listening.shows_strip { <Strip spot={spot}/> }
+    <Picker spot={spot}/>
     <div class="buttons">
       <ListenButton spot={spot} source={:hidden} label="Dark room"/>
       <ListenButton spot={spot} source={:yours} label="Your room"/>
@@ -37,10 +39,39 @@ view Station(spot: Spot) {
   </section>
 }
 
+view Picker(spot: Spot) {
+  live pick = listening.pick_at(spot)
+
+  <div class="picker">
+    <StepButton spot={spot} by={-1} label="Earlier">
+      <Icon name={icons.chevron_left}/>"Earlier"
+    </StepButton>
+    <p class="pick" class.single={@pick != all_echoes} aria-live="polite">
+      if @pick == all_echoes { "All echoes" } else { "Echo {@pick}" }
+    </p>
+    <StepButton spot={spot} by={1} label="Later">
+      "Later"<Icon name={icons.chevron_right}/>
+    </StepButton>
+  </div>
+}
+
+view StepButton(spot: Spot, by: Int, label: Str, children: view()) {
+  <button
+    class="small"
+    aria-label="{label} at {spot.letter}"
+    disabled={not listening.can_step(spot, by)}
+    on.click={listening.step(spot, by)}
+  >
+    children()
+  </button>
+}
+
 view Tally(spot: Spot) {
   live compared = listening.comparison_at(spot)
 
-  if not listening.has_heard(spot) {
+  if listening.pick_at(spot) != all_echoes and not listening.can_count_pairs(spot) {
+    <p class="tally">"Listen to all echoes to compare"</p>
+  } else if not listening.has_heard(spot) {
     <p class="tally">"Not heard yet"</p>
   } else if not listening.can_count_pairs(spot) {
     <p class="tally">"Listen to your room to compare"</p>
