@@ -30,6 +30,7 @@ const general: List<Command<Order>> = [
   command(:compare(:c), "Both rooms from C", "c"),
   command(:click(:hidden), "Click in the dark room", "d"),
   command(:click(:yours), "Click in your room", "y"),
+  command(:click(:together), "Both rooms together", "t"),
   command(:step(-1), "Earlier echo", ","),
   command(:step(1), "Later echo", "."),
   command(:toggle_repeat, "Repeat", "r"),

@@ -10,7 +10,8 @@ import ./rules/room { Spot }
 import ./rules/synth { Sound }
 import ./speaker { Speaker }
 
-pub type Source = hidden | yours
+// Together is one click that sounds in both rooms.
+pub type Source = hidden | yours | together
 
 // A click lasts until it has had time to come back from `reach` centimeters away. `id` tells it
 // from the click before, so that its animations start afresh. `pick` and `chosen` are as they
@@ -78,7 +79,7 @@ tested claim if @shows_strip and Spot.all.any(from => has_heard(from)) {
 }
 
 pub fn click_in(source: Source) -> Click? {
-  if @sounding is some(click) and click.source == source { click } else { none }
+  if @sounding is some(click) and (click.source == source or click.source == :together) { click } else { none }
 }
 
 // Clicks once in each of these rooms, in turn. The player chose them, so Repeat keeps to them.
@@ -133,6 +134,7 @@ fn click_once(from: Spot, source: Source) {
   play(match source {
     :hidden => synth.click_and_echoes(returned.hidden)
     :yours => synth.click_and_echoes(returned.built)
+    :together => synth.together(returned.hidden, returned.built)
   })
 
   // Only a whole click counts as hearing a room.

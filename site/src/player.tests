@@ -64,10 +64,14 @@ pub fn open_without_strip(room: Int) -> BrowserTab {
   tab
 }
 
+pub fn last_sound() -> Sound {
+  calls = Speaker.play.calls
+  calls[calls.size - 1].args.sound
+}
+
 // The echoes of the latest sound, as their delays in milliseconds and how far right they were.
 pub fn last_played() -> List<(Int, Int)> {
-  calls = Speaker.play.calls
-  clicks_in(calls[calls.size - 1].args.sound)[1..].map(it => (it.ms, it.percent_right))
+  clicks_in(last_sound())[1..].map(it => (it.ms, it.percent_right))
 }
 
 pub fn picks(tab: BrowserTab) -> List<Text> { tab.texts(css(".pick")) }

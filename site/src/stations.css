@@ -4,6 +4,7 @@
   display: grid;
   gap: 6px;
   align-content: start;
+  container-type: inline-size;
   padding: 10px 12px 12px;
   border: 1px solid var(--edge);
   border-radius: 14px;
@@ -31,16 +32,22 @@ h3 {
 .tally.counted { color: var(--ink) }
 .tally.matched { color: var(--paired) }
 
-.picker { display: grid; grid-template-columns: repeat(3, 1fr); gap: 6px; align-items: center }
+.picker { display: grid; grid-template-columns: repeat(3, 1fr); gap: 4px; align-items: center }
 .pick { margin: 0; color: var(--faint); font-size: 0.875rem; text-align: center }
 .pick.single { color: var(--hidden); font-weight: 600 }
 
-.buttons { display: flex; flex-wrap: wrap; gap: 6px }
-.station button { flex: auto; padding-inline: 6px; background: #222a39 }
+.buttons { display: flex; flex-wrap: wrap; gap: 4px }
+.station button { flex: auto; gap: 4px; padding-inline: 4px; background: #222a39 }
 .station button:enabled:hover { background: #2d374b }
 .from-hidden { --tint: var(--hidden); color: var(--tint) }
 .from-yours { --tint: var(--yours); color: var(--tint) }
+.from-together { --tint: var(--ink) }
 .station .buttons .sounding { background: var(--tint); color: var(--night) }
+
+/* A narrow card keeps its four buttons on one line. */
+@container (max-width: 335px) {
+  .buttons :global(svg) { display: none }
+}
 
 /* The cards scroll sideways when they won't fit, so that any strip can be watched beside the bench. */
 @media (max-width: 960px) {

@@ -35,6 +35,7 @@ view Station(spot: Spot) {
       >
         <Icon name={icons.arrow_right_left}/>"Both"
       </button>
+      <ListenButton spot={spot} source={:together} label="Together"/>
     </div>
   </section>
 }
@@ -91,7 +92,7 @@ fn count_pairs(compared: Comparison) -> Text {
 view ListenButton(spot: Spot, source: Source, label: Str) {
   <button
     class="small from-{source.name}"
-    class.sounding={listening.click_in(source)?.spot == spot}
+    class.sounding={listening.sounding is some(click) and click.source == source and click.spot == spot}
     aria-label="{label} from {spot.letter}"
     on.click={listening.listen(spot, [source])}
   >

@@ -13,6 +13,7 @@
 .sweep { opacity: 0.1; animation: sweep linear both }
 .from-hidden { fill: var(--hidden) }
 .from-yours { fill: var(--yours) }
+.from-together { fill: var(--ink) }
 
 @keyframes arrive {
   from { opacity: 0 }

@@ -23,4 +23,23 @@ pub fn clicks_in(sound: Sound) -> List<Heard> {
   found
 }
 
+// The pitch of the echo that begins in this millisecond, in hertz, from how often it crosses zero
+// over the 10 ms after its snap.
+pub fn pitch_at(sound: Sound, ms: Int) -> Int {
+  (from, to) = ((ms + 8) * 44_100 / 1000, (ms + 18) * 44_100 / 1000)
+  ear = if energy(sound.left[from..to]) > energy(sound.right[from..to]) { sound.left } else { sound.right }
+  var crossings = 0
+  for at in from..to {
+    if (ear[at] < 0.0) != (ear[at + 1] < 0.0) { crossings += 1 }
+  }
+
+  50 * crossings
+}
+
+pub fn peak_of(sound: Sound) -> F64 {
+  var peak = 0.0
+  for sample in sound.left + sound.right { peak = max(peak, F64(sample).abs()) }
+  peak
+}
+
 pub fn energy(samples: [F32]) -> F64 { samples.sum(sample => F64(sample) * F64(sample)) }

@@ -12,6 +12,9 @@ const centimeters_a_second = 34_300.0
 // A sound from one side reaches the far ear this many seconds later.
 const time_across_head = 0.00066
 
+// A speaker can play up to 1. This leaves some room for a browser that changes the sample rate.
+const highest_peak = 0.9
+
 pub data Sound { left: List<F32>, right: List<F32> }
 
 // The seconds that a slowed click takes to reach a wall and come back.
@@ -20,14 +23,15 @@ pub fn delay(distance: Int) -> F64 { 2.0 * F64(distance * slowdown) / centimeter
 // The player's own click is sharp. A wall takes the edge off it, so an echo is never taken for one.
 const click = tongue_click(1.0)
 const echo_click = tongue_click(0.35)
+const high_echo_click = tongue_click(0.35, pitch: 2.0)
 
 // A tongue click is a brief ring of the mouth at two pitches, with a snap of noise at its start.
-fn tongue_click(sharpness: F64) -> List<F64> {
+fn tongue_click(sharpness: F64, pitch: F64 = 1.0) -> List<F64> {
   var rng = random.new(1), samples = List<F64>()
   for index in 0..samples_in(0.05) {
     time = F64(index) / F64(sample_rate)
-    body = (tau * (1050.0 - 3000.0 * time) * time).sin() * (-time / 0.008).exp()
-    ring = (tau * 2900.0 * time).sin() * (-time / 0.003).exp()
+    body = (tau * pitch * (1050.0 - 3000.0 * time) * time).sin() * (-time / 0.008).exp()
+    ring = (tau * pitch * 2900.0 * time).sin() * (-time / 0.003).exp()
     snap = (rng.float() * 2.0 - 1.0) * (-time / 0.0012).exp()
     attack = min(time / 0.0002, 1.0)
     samples.push(attack * (0.6 * body + sharpness * (0.35 * ring + 0.3 * snap)))
@@ -38,17 +42,38 @@ fn tongue_click(sharpness: F64) -> List<F64> {
 
 // A click, and then its echoes. They're all that the sound depends on, so it gives nothing else
 // away about a room.
-pub fn click_and_echoes(echoes: [Echo]) -> Sound {
-  farthest = echoes.map(echo => Int(echo.distance)).max() else 0
-  var sound = silence(delay(farthest) + 0.06)
-  sound.add(click, 0.0, 0, 0.8)
-  for echo in echoes {
-    // A far echo is fainter, though much less so than in life, where it would be lost.
-    loudness = 0.7 / (1.0 + F64(echo.distance) / 600.0)
-    sound.add(echo_click, delay(echo.distance), echo.side, loudness)
-  }
+pub fn click_and_echoes(echoes: [Echo]) -> Sound { mix_click(echoes, [], 1.0) }
 
+// One click, and then both rooms' echoes on the same clock, with the player's an octave higher.
+// It's mixed too quietly for any pile of echoes to overload, and then turned back up as far as it
+// can be.
+pub fn together(hidden: [Echo], built: [Echo]) -> Sound {
+  headroom = F64(1 + hidden.size + built.size)
+  var sound = mix_click(hidden, built, 1.0 / headroom)
+  gain = F32(min(headroom, highest_peak / F64(max(peak(sound.left), peak(sound.right)))))
+  for edit sample in sound.left { sample *= gain }
+  for edit sample in sound.right { sample *= gain }
   sound
+}
+
+fn peak(channel: [F32]) -> F32 {
+  var highest = F32(0.0)
+  for sample in channel { highest = max(highest, sample.abs()) }
+  highest
+}
+
+fn mix_click(echoes: [Echo], high_echoes: [Echo], volume: F64) -> Sound {
+  farthest = (echoes + high_echoes).map(echo => Int(echo.distance)).max() else 0
+  var sound = silence(delay(farthest) + 0.06)
+  sound.add(click, 0.0, 0, 0.8 * volume)
+  for echo in echoes { sound.add_echo(echo_click, echo, volume) }
+  for echo in high_echoes { sound.add_echo(high_echo_click, echo, volume) }
+  sound
+}
+
+// A far echo is fainter, though much less so than in life, where it would be lost.
+fn Sound.add_echo(edit self, samples: [F64], echo: Echo, volume: F64) {
+  @add(samples, delay(echo.distance), echo.side, volume * 0.7 / (1.0 + F64(echo.distance) / 600.0))
 }
 
 // A rising chord that sweeps from left to right, for when the lights come on.

@@ -1,4 +1,4 @@
-import ./ears { Heard, clicks_in, energy }
+import ./ears { Heard, clicks_in, energy, peak_of, pitch_at }
 import ./echoes { Distance, Echo, Side }
 
 test "a click is followed by each echo, at 233 ms a meter and in the ear on its side" {
@@ -59,6 +59,46 @@ test "the nearest and farthest echoes fit, and a pile of them doesn't overload" 
   sound = click_and_echoes(List.filled(6, echo))
   expect sound.left.size == sound.right.size
   expect (sound.left + sound.right).all(sample => sample.abs() <= 1.0)
+}
+
+test "Together has each echo when and where its own room's click does, with the player's higher" (
+  walls: [(Gap, Side, Bool); 6],
+) {
+  var all = List<Echo>(), hidden = List<Echo>(), built = List<Echo>(), distance = 0
+  for (gap, side, is_built) in walls {
+    distance += gap
+    all.push(Echo { distance, side })
+    if is_built {
+      built.push(Echo { distance, side })
+    } else {
+      hidden.push(Echo { distance, side })
+    }
+  }
+
+  sound = together(hidden, built)
+  (heard, whole) = (clicks_in(sound), clicks_in(click_and_echoes(all)))
+  expect heard.size == 7
+  for index, (_, _, is_built) in walls {
+    (it, expected) = (heard[index + 1], whole[index + 1])
+    expect (it.ms - expected.ms).abs() <= 1 and it.percent_right == expected.percent_right
+    expect (pitch_at(sound, it.ms) - if is_built { 1950 } else { 975 }).abs() <= 75
+  }
+}
+
+// A sound that's undistorted is the plain sum of its parts, at some volume.
+test "nothing in Together is distorted, however many echoes land at once" {
+  echo = Echo { distance: each(0, 1, 70, 100, 1250), side: each(-90, 0, 90) }
+  (hidden_count, built_count) = each((1, 1), (1, 2), (6, 6))
+  sound = together(List.filled(hidden_count, echo), List.filled(built_count, echo))
+  var sum = silence(delay(echo.distance) + 0.06)
+  sum.add(click, 0.0, 0, 0.008)
+  sum.add_echo(echo_click, echo, F64(hidden_count) / 100.0)
+  sum.add_echo(high_echo_click, echo, F64(built_count) / 100.0)
+
+  volume = peak_of(sound) / peak_of(sum)
+  expect (peak_of(sound) - min(100.0 * peak_of(sum), 0.9)).abs() < 0.001
+  (heard, parts) = (sound.left + sound.right, sum.left + sum.right)
+  expect every at, sample in heard { (F64(sample) - volume * F64(parts[at])).abs() < 0.001 }
 }
 
 test "the chime fades out before it ends" {
