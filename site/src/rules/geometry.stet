@@ -1,7 +1,7 @@
 // The floor, its walls, and the path that a click takes to a wall and back. Lengths are whole
 // centimeters, so whether a path is clear never depends on rounding.
 import ./places {
-  Blend, Place, is_in_the_way, is_same_place, place_on, place_toward, reflect_together, reflects_at,
+  Blend, Place, is_in_the_way, is_on_wall, is_same_place, place_on, place_toward, reflect_together, reflects_at,
 }
 
 part proofs/geometry
@@ -50,6 +50,23 @@ pub fn Wall.blocks(self, target: Wall, spot: Point) -> Bool {
   proof blocks_where_it_is_in_the_way(self, target, spot)
   depth = sight(target, spot, target.start).out
   depth > 0 and meets_path(sight(target, spot, @start), sight(target, spot, @end), depth)
+}
+
+// The share of that path that a click gets along before this wall stops it, if it does.
+pub fn Wall.stops_at(self, target: Wall, spot: Point) -> F64? {
+  if not @blocks(target, spot) { return none }
+  (a, b) = (sight(target, spot, @start), sight(target, spot, @end))
+  (on_a, on_b) = weights_at_line(a, b)
+  F64(on_a * a.out + on_b * b.out) / F64(sight(target, spot, target.start).out * (on_a + on_b))
+}
+
+// Whether the spot is on this wall, ends included.
+pub fn Wall.runs_through(self, spot: Point) -> Bool {
+  claim result == is_on_wall(self, spot)
+
+  if @start == @end { return @start == spot }
+  start = sight(self, spot, @start)
+  start.out == 0 and start.aside <= 0 <= sight(self, spot, @end).aside
 }
 
 // This blend of a and b is on the path, and short of `depth`.
