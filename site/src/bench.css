@@ -1,5 +1,8 @@
 #bench { background: radial-gradient(circle at 50% 45%, #262019, #181512 80%); touch-action: none }
 
+/* A reason has to be read even over a panel. */
+.caption:not(:empty) { width: fit-content; margin-inline: auto; padding-inline: 6px; border-radius: 6px; background: #181512cc }
+
 .panel { outline: none; --wood: #d9974a }
 .panel.chosen { --wood: var(--yours) }
 .panel.leaving { opacity: 0.3 }

@@ -5,6 +5,7 @@ import ./game
 import ./hands
 import ./hints { HintMarks }
 import ./listening { Click }
+import ./reasons { BlockedPath }
 import ./rules/attempt { standing }
 import ./rules/closely { all_echoes, wall_at, walls_of }
 import ./rules/echoes { reflections }
@@ -32,10 +33,11 @@ pub view Bench() {
         <Grid/>
         <HintMarks/>
         <Paths/>
+        <BlockedPath/>
         <Panels/>
         <Spots source={:yours}/>
       </svg>
-      <p class="caption">{caption()}</p>
+      <p class="caption" role="status">{caption()}</p>
     </div>
     <div class="tools">
       <Rack/>
@@ -45,6 +47,7 @@ pub view Bench() {
 }
 
 fn caption() -> Text {
+  if reasons.in_words() is some(reason) { return reason }
   if standing(hands.layout).is_empty() {
     return "Take a panel from the rack below, and build what you hear."
   }
