@@ -48,6 +48,7 @@ claim never uses listening.comparison_at except [
 ]
 
 claim never uses closely.returns except [listening.click_once]
+claim never uses closely.givers except [Strip]
 
 claim never uses Room.echoes_of except [
   listening.compare_all,
@@ -60,6 +61,7 @@ claim never uses Room.echoes_of except [
 claim never uses echoes.reflections except [
   Room.echoes_of,
   closely.returns,
+  closely.givers,
   catalog.room,
   bench.Paths,
   LitRoom,

@@ -100,7 +100,7 @@ pub fn step(from: Spot, by: Int) {
   if can_step(from, by) { pick_echo(from, pick_at(from) + by) }
 }
 
-fn pick_echo(from: Spot, pick: Pick) {
+pub fn pick_echo(from: Spot, pick: Pick) {
   @picks[from] = pick
   if @repeats { listen(from, @repeated) } else { point_out(from, :hidden) }
 }

@@ -9,6 +9,16 @@
 .tick.hidden { --tint: var(--hidden); stroke-width: 4; animation: arrive 0.15s both }
 .tick rect { fill: var(--tint); fill-opacity: 0.25; stroke-width: 2 }
 .tick.paired { --tint: var(--paired) }
+.tick text { fill: var(--tint); stroke: none; font-size: 28px; text-anchor: middle; dominant-baseline: central }
+
+.tick.hidden, .margin { cursor: pointer }
+.tick.yours, .sweep { pointer-events: none }
+.margin { fill: transparent }
+
+.picked rect { fill-opacity: 0.7; stroke: white; stroke-width: 5 }
+.picked line, .chosen line { stroke: white; stroke-width: 6 }
+.chosen circle { stroke: white; stroke-width: 4; scale: 1.3 }
+.chosen text { fill: white; font-size: 34px; font-weight: 700 }
 
 .sweep { opacity: 0.1; animation: sweep linear both }
 .from-hidden { fill: var(--hidden) }

@@ -2,10 +2,12 @@
 // degrees down from the left ear to the right.
 import ./floor { meters }
 import ./game
+import ./hands
 import ./listening
 import ./rules/aids
+import ./rules/closely { Pick }
 import ./rules/echoes { Echo }
-import ./rules/pairing { distance_tolerance, side_tolerance }
+import ./rules/pairing { Tick, distance_tolerance, side_tolerance }
 import ./rules/room { Spot }
 import ./rules/synth
 
@@ -14,9 +16,13 @@ pub const longest = 830
 
 const tick_reach = 17
 
+// How far from a dark room's tick a press still picks it.
+const press_reach = 55
+
 pub view Strip(spot: Spot) {
   live ticks =
     aids.ticks_on_show(game.current, listening.comparison_at(spot), listening.has_heard(spot))
+  live givers = closely.givers(hands.layout, game.hidden.place_of(spot))
 
   <svg
     class="strip"
@@ -25,11 +31,13 @@ pub view Strip(spot: Spot) {
     aria-label="Echo strip for {spot.letter}"
   >
     <Axes/>
+    <Margins spot={spot} ticks={@ticks.hidden}/>
     for index, tick in @ticks.hidden key index {
-      <HiddenTick echo={tick.echo} is_paired={tick.is_paired}/>
+      <HiddenTick spot={spot} pick={index + 1} echo={tick.echo} is_paired={tick.is_paired}/>
     }
     for index, tick in @ticks.built key index {
-      <BuiltTick echo={tick.echo} is_paired={tick.is_paired}/>
+      crowd = @ticks.built[..index].count(other => pairing.sound_alike(other.echo, tick.echo))
+      <BuiltTick echo={tick.echo} is_paired={tick.is_paired} panels={@givers[index]} crowd={crowd}/>
     }
     if listening.sounding is some(click) and click.spot == spot {
       <svg key={click.id} y="-108" width={click.reach} height="216">
@@ -44,16 +52,40 @@ pub view Strip(spot: Spot) {
   </svg>
 }
 
+// A tick is too small for a finger, so each has an unseen margin. Two that overlap meet halfway.
+view Margins(spot: Spot, ticks: [Tick]) {
+  for index, tick in ticks key index {
+    (x, y) = (Int(tick.echo.distance), Int(tick.echo.side))
+    left =
+      max(x - press_reach, if index == 0 { 0 } else { (x + ticks[index - 1].echo.distance) / 2 })
+    <rect
+      class="margin"
+      role="presentation"
+      x={left}
+      y={y - press_reach}
+      width={x + press_reach - left}
+      height={2 * press_reach}
+      on.click={listening.pick_echo(spot, index + 1)}
+    />
+  }
+}
+
 // The box is how far off an echo can be and still pair with this one. It appears as it's first
 // heard.
-view HiddenTick(echo: Echo, is_paired: Bool) {
+view HiddenTick(spot: Spot, pick: Pick, echo: Echo, is_paired: Bool) {
   <g
     class="tick hidden"
     class.paired={is_paired}
-    role="img"
+    class.picked={listening.pick_at(spot) == pick}
+    role="button"
+    tabindex="0"
+    aria-pressed={listening.pick_at(spot) == pick}
     aria-label="Dark room: {describe(echo)}"
     transform="translate({echo.distance} {echo.side})"
     style.animation-delay="{synth.delay(echo.distance)}s"
+    on.click={listening.pick_echo(spot, pick)}
+    on.keydown.enter={listening.pick_echo(spot, pick)}
+    on.keydown.space.prevent={listening.pick_echo(spot, pick)}
   >
     <rect
       x={-distance_tolerance}
@@ -66,16 +98,24 @@ view HiddenTick(echo: Echo, is_paired: Bool) {
   </g>
 }
 
-view BuiltTick(echo: Echo, is_paired: Bool) {
+// `crowd` is how many earlier ticks lie close by, whose numbers this one's has to keep clear of.
+view BuiltTick(echo: Echo, is_paired: Bool, panels: [Int], crowd: Int) {
+  live number = panels[0] + 1
+
   <g
     class="tick yours"
     class.paired={is_paired}
+    class.chosen={hands.chosen is some(index) and panels.has(index)}
     role="img"
     aria-label="Your room: {describe(echo)}"
+    aria-description="Panel {@number}"
     transform="translate({echo.distance} {echo.side})"
   >
     <line y1={-tick_reach} y2={tick_reach}/>
     <circle r="8"/>
+    <text x={24 * crowd} y={if echo.side < -45 { 38 } else { -38 }}>
+      "{@number}"
+    </text>
   </g>
 }
 

@@ -1,6 +1,6 @@
 // Listening closely: one of the dark room's echoes, against the echo of one of the player's panels.
 import ./attempt { standing }
-import ./echoes { Echo, has_clear_path, reflections }
+import ./echoes { Echo, has_clear_path, reflections, soonest_first }
 import ./geometry { Point, Wall }
 import ./panel { Panel }
 import ./places { Blend, is_clear_reflection, reflect_together }
@@ -76,4 +76,20 @@ fn echo_of(layout: [Panel?], chosen: Int?, spot: Point) -> Echo? {
   (walls, wall) = (walls_of(layout), try wall_at(layout, chosen))
   if not has_clear_path(walls, try walls.find(wall), spot) { return none }
   reflections(walls, spot).first_where(found => walls[found.wall].shares_path(wall, spot))?.echo
+}
+
+// For each of the player's echoes, soonest first, the positions in the rack of the panels that give
+// it, lowest first.
+pub fn givers(layout: [Panel?], spot: Point) -> List<List<Int>> {
+  walls = walls_of(layout)
+  soonest_first(walls, spot).map(found => sharers(layout, walls[found.wall], spot))
+}
+
+fn sharers(layout: [Panel?], wall: Wall, spot: Point) -> List<Int> {
+  var indexes = List<Int>()
+  for index, slot in layout {
+    if slot is some(panel) and wall.shares_path(panel.wall(), spot) { indexes.push(index) }
+  }
+
+  indexes
 }

@@ -1,3 +1,4 @@
+import ./silence { why_silent }
 import ./tour
 
 const corner = tour.rooms[1]
@@ -31,4 +32,37 @@ test "another panel still blocks the chosen one" {
 
 test "panels that share an echo each give it" {
   expect from_c([flat(180), Panel.near(300, 400, 180, 0)], each(0, 1)) == [280]
+}
+
+test "each echo is put down to the panels that give it, in the order that the echoes come" {
+  layout = [none, flat(180), flat(600), none, flat(180), flat(100)]
+  expect givers(layout, corner.place_of(:c)) == [[2], [1, 4]]
+}
+
+test "two panels that sound the same from ahead and behind keep their own numbers" {
+  expect givers([flat(560), flat(360)], corner.place_of(:c)) == [[0], [1]]
+}
+
+// A coarse grid makes panels overlap, mirror and block each other often.
+type Cell = Int where 0 <= it <= 3
+
+test "a panel is named for an echo just when it gives that echo alone, and is never called silent" (
+  cells: [(Cell, Cell, Cell)?; 6],
+) {
+  layout = cells.map(
+    cell => cell.map(((x, y, turn)) => Panel.near(400, 280 + 100 * x, 260 + 100 * y, 45 * turn))
+  )
+  for spot in Spot.all {
+    place = corner.place_of(spot)
+    (whole, named) = (corner.echoes_of(standing(layout), spot), givers(layout, place))
+    expect named.size == whole.size and named.all(panels => not panels.is_empty())
+    for index in 0..6 {
+      heard = returns(corner, layout, spot, 1, index).built
+      expect heard
+        == if named.find_where(it => it.has(index)) is some(at) { [whole[at]] } else { [] }
+      if wall_at(layout, index) is some(wall) {
+        expect heard.is_empty() == (why_silent(layout, wall, place) is not none)
+      }
+    }
+  }
 }

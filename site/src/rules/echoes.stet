@@ -70,7 +70,11 @@ pub fn echoes(walls: [Wall], spot: Point) -> List<Echo> {
   claim is_permutation(result, reflections(walls, spot).map(found => found.echo))
   claim every i in 1..result.size { result[i - 1].distance <= result[i].distance }
 
-  reflections(walls, spot).map(found => found.echo).sorted_by(echo => (echo.distance, echo.side))
+  soonest_first(walls, spot).map(found => found.echo)
+}
+
+pub fn soonest_first(walls: [Wall], spot: Point) -> List<Reflection> {
+  reflections(walls, spot).sorted_by(found => (found.echo.distance, found.echo.side))
 }
 
 fn echo_from(wall: Wall, spot: Point) -> Echo {
