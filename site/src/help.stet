@@ -47,6 +47,7 @@ pub view Help() {
         }
       </div>
       <Rules/>
+      <ListeningClosely/>
       <details>
         <summary>"Keys"</summary>
         <shortcuts.Sheet commands={keys.all_commands}/>
@@ -73,6 +74,29 @@ view Rules() {
     <li>
       "On the strip, get each amber bead into a blue box. To match a room by ear, switch the strip "
       "off before your first click, and take no hints."
+    </li>
+  </ul>
+}
+
+view ListeningClosely() {
+  <h3>"Listen closely"</h3>
+  <ul>
+    <li>
+      <b>"Later"</b>
+      " and "
+      <b>"Earlier"</b>
+      " pick one echo at a spot, from the nearest on, and so does "
+      "pressing its tick. The dark room then gives that echo alone, and your room only the chosen "
+      "panel's. Go back to All echoes to get a count."
+    </li>
+    <li>
+      <b>"Together"</b>
+      " plays both rooms after one click, with yours higher. If yours comes first, "
+      "the panel is too near. Switch on Repeat, press Together, and slide it until the two land as one."
+    </li>
+    <li>
+      "If the chosen panel is silent, the bench says why. Picks, Together and these reasons aren't "
+      "help, so a match is still by ear."
     </li>
   </ul>
 }

@@ -23,3 +23,15 @@ test "the game takes no keys while the help is open" {
   tab.press("1")
   expect tab.count(css(".panel")) == 1
 }
+
+test "the help teaches listening closely, and lists its keys" {
+  tab = open_tab("/")
+  tab.click("How to play")
+  expect tab.texts(css(".help b")) == ["Later", "Earlier", "Together"]
+  expect tab.has_text(role(:dialog), "the bench says why")
+  tab.click("Keys")
+  for (label, key) in [("Both rooms together", "T"), ("Earlier echo", ","), ("Later echo", ".")] {
+    at = tab.texts(css(".shortcuts dt")).find(label) else panic("{label} isn't listed")
+    expect tab.texts(css(".shortcuts dd"))[at] == key
+  }
+}
