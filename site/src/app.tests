@@ -1,4 +1,7 @@
-import test_tabs { css, open_blank_tab, open_tab }
+import json
+import test_tabs { browser_only, css, open_blank_tab, open_tab }
+import ./player { picks, press_all }
+import ./rules/tour
 
 with test_tabs
 
@@ -18,6 +21,48 @@ test "the largest room fits a laptop's window without scrolling" {
   tab = open_tab("/?room=8")
   cards = tab.bounding_box(css(".stations"))
   expect cards.y + cards.height <= 800.0
+}
+
+test "it still fits with an echo picked, a reason on show, or the room lit" {
+  tab = open_tab("/?room=8")
+  if each(false, true) {
+    walls = json.encode(tour.rooms[7].panels)
+    tab.store(:local, "progress", `{"attempts": [[8, {"layout": ` + walls + `}]]}`)
+    press_all(tab, "1 up")
+    expect tab.is_visible("Next room")
+  } else {
+    press_all(tab, "1 2 .")
+    expect tab.is_visible("Listen to all echoes to compare")
+    expect tab.is_visible("Panel 1 is in the way of panel 2.")
+  }
+
+  cards = tab.bounding_box(css(".stations"))
+  expect cards.y + cards.height <= 800.0
+}
+
+test "on a phone, a finger can pick an echo and play Together at any spot" {
+  tab = open_blank_tab()
+  tab.add_touch_screen()
+  tab.resize(340, 700)
+  tab.visit("/?room=8")
+  for letter in ["A", "B", "C"] {
+    tab.tap("Later at {letter}")
+    tab.tap("Together from {letter}")
+    expect tab.name_of(css(".sounding")) == "Together from {letter}"
+  }
+
+  expect picks(tab) == List.filled(3, "Echo 1")
+  expect not tab.overflows_horizontally(css("html"))
+    and not tab.overflows_horizontally(css("#station-a"))
+}
+
+test "the keys still work once the button that had the focus is disabled" {
+  browser_only()
+  tab = open_tab("/")
+  tab.click("Later at A")
+  expect tab.is_disabled("Later at A")
+  tab.press(",")
+  expect picks(tab)[0] == "All echoes"
 }
 
 test "a phone fits the page, and a finger can take out a panel" {

@@ -36,7 +36,8 @@ h3 {
 .pick { margin: 0; color: var(--faint); font-size: 0.875rem; text-align: center }
 .pick.single { color: var(--hidden); font-weight: 600 }
 
-.buttons { display: flex; flex-wrap: wrap; gap: 4px }
+.buttons { display: flex; gap: 4px }
+.buttons button, .buttons :global(svg) { flex-shrink: 1; min-width: 0 }
 .station button { flex: auto; gap: 4px; padding-inline: 4px; background: #222a39 }
 .station button:enabled:hover { background: #2d374b }
 .from-hidden { --tint: var(--hidden); color: var(--tint) }
@@ -44,8 +45,9 @@ h3 {
 .from-together { --tint: var(--ink) }
 .station .buttons .sounding { background: var(--tint); color: var(--night) }
 
-/* A narrow card keeps its four buttons on one line. */
+/* The icons give way, so that the four buttons can stay on one line. */
 @container (max-width: 335px) {
+  .buttons { flex-wrap: wrap }
   .buttons :global(svg) { display: none }
 }
 

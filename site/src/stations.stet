@@ -92,7 +92,9 @@ fn count_pairs(compared: Comparison) -> Text {
 view ListenButton(spot: Spot, source: Source, label: Str) {
   <button
     class="small from-{source.name}"
-    class.sounding={listening.sounding is some(click) and click.source == source and click.spot == spot}
+    class.sounding={
+      listening.sounding is some(click) and click.source == source and click.spot == spot
+    }
     aria-label="{label} from {spot.letter}"
     on.click={listening.listen(spot, [source])}
   >

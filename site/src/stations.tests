@@ -1,8 +1,12 @@
 // When a spot may count its pairs, for a player who has had no help.
 import random
 import test_tabs { BrowserTab, css, open_tab, wait }
-import ./player { FakeSpeaker, bench, hold, is_dark, open_to_play_by_ear, press_all }
+import ./player {
+  FakeSpeaker, bench, hold, is_dark, last_sound, open_to_play_by_ear, picks, press_all,
+}
+import ./rules/echoes { Echo }
 import ./rules/panel { Panel }
+import ./rules/synth
 import ./rules/tour
 import ./speaker { Speaker }
 
@@ -42,19 +46,54 @@ fn drawn(tab: BrowserTab) -> List<Panel?> {
 }
 
 // What a player has heard: the dark room from some spots, and their own as it then stood.
-data Ears { sounds: Int = 0, dark_room: Set<Spot> = Set(), own: Map<Spot, List<Panel?>> = Map() }
+// `picked` has the number of each spot's echo, or 0 for all of them.
+data Ears {
+  sounds: Int = 0,
+  dark_room: Set<Spot> = Set(),
+  own: Map<Spot, List<Panel?>> = Map(),
+  picked: [Int; 3] = [0, 0, 0],
+}
+
+// The echoes that a click should give in each room, by the pick and the bench that's drawn.
+fn Ears.expected(self, tab: BrowserTab, spot: Spot) -> (List<Echo>, List<Echo>) {
+  (panels, pick) = (drawn(tab), @picked[Int(spot)])
+  whole = corner.compare(panels.filter_map(slot => slot), spot)
+  if pick == 0 { return (whole.hidden, whole.built) }
+  chosen = tab.texts(css(".panel.chosen")).filter_map(number => panels[(try number.to_int()) - 1])
+  own = corner.echoes_of(chosen, spot).filter(echo => whole.built.has(echo))
+  (whole.hidden[pick - 1..pick], own)
+}
 
 fn Ears.listen(edit self, tab: BrowserTab) {
   if Speaker.play.calls.size == @sounds { return }
   @sounds = Speaker.play.calls.size
   label = tab.name_of(css(".sounding"))
   for spot in Spot.all {
-    if label == "Dark room from {spot.letter}" { @dark_room.add(spot) }
-    if label == "Your room from {spot.letter}" { @own[spot] = drawn(tab) }
+    room = label.strip_suffix(" from {spot.letter}") else continue
+    (hidden, own) = @expected(tab, spot)
+    expect last_sound() == match room {
+      "Dark room" => synth.click_and_echoes(hidden)
+      "Your room" => synth.click_and_echoes(own)
+      else => synth.together(hidden, own)
+    }
+
+    if @picked[Int(spot)] > 0 { continue }
+    if room is "Dark room" | "Together" { @dark_room.add(spot) }
+    if room is "Your room" | "Together" { @own[spot] = drawn(tab) }
   }
 }
 
+fn Ears.press(edit self, tab: BrowserTab, key: Str) {
+  here = ["A", "B", "C"].find_where(it => tab.texts(css(".station.current h3")) == [it])
+    else panic("no spot is current")
+  if key == "." and @picked[here] < 2 { @picked[here] += 1 }
+  if key == "," and @picked[here] > 0 { @picked[here] -= 1 }
+  tab.press(key)
+}
+
 fn Ears.tally(self, spot: Spot, panels: List<Panel?>) -> Text {
+  has_count = @dark_room.has(spot) and @own.get(spot) == panels
+  if @picked[Int(spot)] > 0 and not has_count { return "Listen to all echoes to compare" }
   if not @dark_room.has(spot) { return "Not heard yet" }
   if @own.get(spot) != panels { return "Listen to your room to compare" }
   count_pairs(corner.compare(panels.filter_map(slot => slot), spot))
@@ -64,9 +103,15 @@ const keys: List<Str> = [
   "a", "b", "c", "d", "y", "r", "1", "2", "backspace", "escape", "ctrl+z", "ctrl+shift+z",
 ]
 
+const close_keys: List<Str> = [".", ".", ".", ",", ",", "t", "t"]
+
 test "without the strip, a spot has a count just when both rooms were heard from it as they stand" {
   set_time_limit(120s)
-  var rng = random.new(each(0..4)), ears = Ears {}, down: Str? = none, counts = 0
+
+  // Picks make counts rare, so some games have none.
+  seed = each(0..7)
+  choices = if seed < 4 { keys } else { keys + close_keys }
+  var rng = random.new(seed), ears = Ears {}, down: Str? = none, counts = 0
   tab = open_tab("/?room=2")
   press_all(tab, "s 1 2")
   for _ in 0..80 {
@@ -87,13 +132,14 @@ test "without the strip, a spot has a count just when both rooms were heard from
         wait(400ms)
         ears.listen(tab)
       }
-      else => tab.press(keys[rng.below(keys.size)])
+      else => ears.press(tab, choices[rng.below(choices.size)])
     }
 
     ears.listen(tab)
     panels = drawn(tab)
     expect is_dark(tab)
     expect tab.texts(css(".tally")) == Spot.all.map(spot => ears.tally(spot, panels))
+    expect picks(tab) == ears.picked.map(it => if it == 0 { "All echoes" } else { "Echo {it}" })
     counts += tab.count(css(".counted"))
   }
 

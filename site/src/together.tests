@@ -70,3 +70,12 @@ test "in Together, the paths that are heard flash" {
   expect tab.count(css(".path")) == 2 and tab.count(css(".flash")) == 1
   expect tab.attribute(css("g:has(> .flash)"), "transform")?.ends_with(" 90)") == true
 }
+
+test "past the dark room's last echo, Together has just the click" {
+  (room, heard_at) = each((66, some(960)), (149, none))
+  tab = open_without_strip(room)
+  for _ in 0..4 { tab.click("Later at B") }
+  tab.click("Together from B")
+  expect last_played().size <= 1 and last_played().first()?.0 == heard_at
+  expect tab.is_enabled("Later at B")
+}
