@@ -79,7 +79,11 @@ tested claim if @shows_strip and Spot.all.any(from => has_heard(from)) {
 }
 
 pub fn click_in(source: Source) -> Click? {
-  if @sounding is some(click) and (click.source == source or click.source == :together) { click } else { none }
+  if @sounding is some(click) and (click.source == source or click.source == :together) {
+    click
+  } else {
+    none
+  }
 }
 
 // Clicks once in each of these rooms, in turn. The player chose them, so Repeat keeps to them.

@@ -27,7 +27,12 @@ pub fn clicks_in(sound: Sound) -> List<Heard> {
 // over the 10 ms after its snap.
 pub fn pitch_at(sound: Sound, ms: Int) -> Int {
   (from, to) = ((ms + 8) * 44_100 / 1000, (ms + 18) * 44_100 / 1000)
-  ear = if energy(sound.left[from..to]) > energy(sound.right[from..to]) { sound.left } else { sound.right }
+  ear = if energy(sound.left[from..to]) > energy(sound.right[from..to]) {
+    sound.left
+  } else {
+    sound.right
+  }
+
   var crossings = 0
   for at in from..to {
     if (ear[at] < 0.0) != (ear[at + 1] < 0.0) { crossings += 1 }

@@ -1,7 +1,8 @@
 // The floor, its walls, and the path that a click takes to a wall and back. Lengths are whole
 // centimeters, so whether a path is clear never depends on rounding.
 import ./places {
-  Blend, Place, is_in_the_way, is_on_wall, is_same_place, place_on, place_toward, reflect_together, reflects_at,
+  Blend, Place, is_in_the_way, is_on_wall, is_same_place, place_on, place_toward, reflect_together,
+  reflects_at,
 }
 
 part proofs/geometry
@@ -64,6 +65,7 @@ pub fn Wall.stops_at(self, target: Wall, spot: Point) -> F64? {
 pub fn Wall.runs_through(self, spot: Point) -> Bool {
   claim result == is_on_wall(self, spot)
 
+  proof is_on_wall_between_ends(self, spot)
   if @start == @end { return @start == spot }
   start = sight(self, spot, @start)
   start.out == 0 and start.aside <= 0 <= sight(self, spot, @end).aside

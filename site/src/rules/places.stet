@@ -22,7 +22,9 @@ pub spec fn place_on(wall: Wall, at: Blend) -> Place {
 }
 
 pub spec fn is_on_wall(wall: Wall, point: Point) -> Bool {
-  any at: Blend { is_same_place(place_on(wall, at), Place { x: point.x, y: point.y, scale: 1 }) }
+  any at: Blend {
+    is_same_place(place_on(wall, at), Place { x: point.x, y: point.y, scale: 1 })
+  }
 }
 
 // A place on the straight path from the spot to `goal`.

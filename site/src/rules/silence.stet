@@ -1,8 +1,11 @@
 // Why a panel on the bench gives no echo.
-import ./closely { walls_of }
+import ./closely { wall_at, walls_of }
 import ./geometry { Point, Wall }
 import ./panel { Panel }
-import ./places { Blend, is_clear_reflection, is_in_the_way, is_on_wall, place_on, reflects_at }
+import ./places {
+  Blend, Place, is_clear_reflection, is_in_the_way, is_on_wall, is_same_place, place_on,
+  place_toward, reflects_at,
+}
 
 // Each Int is the position in the rack of the panel that's to blame.
 pub type Silence = runs_through(Int) | faces_away | blocked_by(Int)
@@ -38,6 +41,12 @@ pub fn why_silent(layout: [Panel?], target: Wall, spot: Point) -> Silence? {
   }
 
   if layout.find_where(slot => slot is some(it) and it.wall().runs_through(spot)) is some(index) {
+    spec through = wall_at(layout, index) else target
+    prove walls_of(layout).has(through)
+    prove every at: Blend { is_in_the_way(through, spot, place_on(target, at)) } by {
+      smothers(through, spot, place_on(target, at))
+    }
+
     return :runs_through(index)
   }
 
@@ -51,4 +60,16 @@ pub fn first_stop(layout: [Panel?], target: Wall, spot: Point) -> (F64, F64)? {
   share = try walls_of(layout).filter_map(other => other.stops_at(target, spot)).min()
   (x, y) = target.reach(spot)
   (x * share, y * share)
+}
+
+// Every path starts at the spot, so a wall that runs through it is in the way of them all.
+proof fn smothers(wall: Wall, spot: Point, goal: Place) {
+  claim if is_on_wall(wall, spot) { is_in_the_way(wall, spot, goal) }
+
+  spec outset = Blend { on_start: 1, on_end: 0 }
+  prove every at: Blend {
+    if is_same_place(place_on(wall, at), Place { x: spot.x, y: spot.y, scale: 1 }) {
+      is_same_place(place_on(wall, at), place_toward(spot, goal, outset))
+    }
+  }
 }

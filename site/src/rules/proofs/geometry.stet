@@ -232,3 +232,50 @@ proof fn shares_where_both_reflect(wall: Wall, other: Wall, spot: Point) {
     meet_if_in_line(wall, other, spot, on_wall, on_other)
   }
 }
+
+// A spot is on a wall if it's on the wall's line and between its ends. The blend that gives it
+// weighs each end by how far off the other is.
+proof fn is_on_wall_between_ends(wall: Wall, spot: Point) {
+  spec start = sight(wall, spot, wall.start)
+  spec end = sight(wall, spot, wall.end)
+  spec here = Place { x: spot.x, y: spot.y, scale: 1 }
+  spec is_between = start.out == 0 and start.aside <= 0 <= end.aside
+  claim is_on_wall(wall, spot)
+    == if wall.start == wall.end { wall.start == spot } else { is_between }
+
+  spec dx = wall.end.x - wall.start.x
+  spec dy = wall.end.y - wall.start.y
+  if wall.start == wall.end {
+    prove is_same_place(place_on(wall, Blend { on_start: 1, on_end: 0 }), here)
+      == (wall.start == spot)
+  } else {
+    is_no_step(dx, dy, dx, dy)
+    prove start.aside < end.aside
+    if is_between {
+      reaches_spot(wall, spot, Blend { on_start: end.aside, on_end: -start.aside })
+    } else {
+      prove every at: Blend { not is_same_place(place_on(wall, at), here) } by {
+        reaches_spot(wall, spot, at)
+      }
+    }
+  }
+}
+
+proof fn reaches_spot(wall: Wall, spot: Point, at: Blend) {
+  require wall.start != wall.end
+
+  spec start = sight(wall, spot, wall.start)
+  spec end = sight(wall, spot, wall.end)
+  spec place = place_on(wall, at)
+  claim is_same_place(place, Place { x: spot.x, y: spot.y, scale: 1 })
+    == (start.out == 0 and at.on_start * start.aside + at.on_end * end.aside == 0)
+
+  blends_are_kept(wall, spot, wall, at)
+  prove end.out == start.out
+  is_no_step(
+    wall.end.x - wall.start.x,
+    wall.end.y - wall.start.y,
+    place.x - spot.x * place.scale,
+    place.y - spot.y * place.scale,
+  )
+}
