@@ -271,7 +271,6 @@ proof fn reaches_spot(wall: Wall, spot: Point, at: Blend) {
     == (start.out == 0 and at.on_start * start.aside + at.on_end * end.aside == 0)
 
   blends_are_kept(wall, spot, wall, at)
-  prove end.out == start.out
   is_no_step(
     wall.end.x - wall.start.x,
     wall.end.y - wall.start.y,
