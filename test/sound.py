@@ -68,6 +68,18 @@ CASES = [
         [[0, 50], [233, 1], [606, 50]],
     ),
     (
+        "a picked echo is heard alone",
+        2,
+        'await press("Later at A"); await recorder.pass(1); await press("Later at A")',
+        [[0, 50], [233, 1], [1000, 50], [1606, 50]],
+    ),
+    (
+        "Together has one click, and both rooms' echoes",
+        1,
+        'await press("Panel 1"); await press("Together from A")',
+        [[0, 50], [186, 50], [979, 99]],
+    ),
+    (
         "a new click cuts off the echoes of the one before",
         1,
         'await press("Dark room from A"); await recorder.pass(0.4); await press("Dark room from C")',

@@ -64,6 +64,9 @@ UNHELPED = [
     ("as it crosses the floor", 'await hold("ArrowDown", 50); await hold("e", 18)'),
     ("in a click while it's held", 'await hear("c")'),
     ("as it goes back", 'await tap("Escape")'),
+    # From B, the second room has no fourth or fifth echo.
+    ("on going back to B", 'await tap("b")'),
+    *((f"in Together at echo {number}", 'await tap("."); await hear("t")') for number in range(1, 6)),
 ]
 
 # This shows that the comparison can fail.
