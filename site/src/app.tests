@@ -1,5 +1,5 @@
 import json
-import test_tabs { browser_only, css, open_blank_tab, open_tab }
+import test_tabs { css, open_blank_tab, open_tab }
 import ./player { picks, press_all }
 import ./rules/tour
 
@@ -57,7 +57,6 @@ test "on a phone, a finger can pick an echo and play Together at any spot" {
 }
 
 test "the keys still work once the button that had the focus is disabled" {
-  browser_only()
   tab = open_tab("/")
   tab.click("Later at A")
   expect tab.is_disabled("Later at A")

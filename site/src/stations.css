@@ -43,7 +43,7 @@ h3 {
 .from-hidden { --tint: var(--hidden); color: var(--tint) }
 .from-yours { --tint: var(--yours); color: var(--tint) }
 .from-together { --tint: var(--ink) }
-.station .buttons .sounding { background: var(--tint); color: var(--night) }
+.station .buttons button.sounding { background: var(--tint); color: var(--night) }
 
 /* The icons give way, so that the four buttons can stay on one line. */
 @container (max-width: 335px) {
