@@ -23,7 +23,9 @@ pub fn delay(distance: Int) -> F64 { 2.0 * F64(distance * slowdown) / centimeter
 // The player's own click is sharp. A wall takes the edge off it, so an echo is never taken for one.
 const click = tongue_click(1.0)
 const echo_click = tongue_click(0.35)
-const high_echo_click = tongue_click(0.35, pitch: 2.0)
+
+// As a constant, this would add 20 KB to the page.
+fn high_echo_click() -> List<F64> { tongue_click(0.35, pitch: 2.0) }
 
 // A tongue click is a brief ring of the mouth at two pitches, with a snap of noise at its start.
 fn tongue_click(sharpness: F64, pitch: F64 = 1.0) -> List<F64> {
@@ -67,7 +69,7 @@ fn mix_click(echoes: [Echo], high_echoes: [Echo], volume: F64) -> Sound {
   var sound = silence(delay(farthest) + 0.06)
   sound.add(click, 0.0, 0, 0.8 * volume)
   for echo in echoes { sound.add_echo(echo_click, echo, volume) }
-  for echo in high_echoes { sound.add_echo(high_echo_click, echo, volume) }
+  for echo in high_echoes { sound.add_echo(high_echo_click(), echo, volume) }
   sound
 }
 

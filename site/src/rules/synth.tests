@@ -93,7 +93,7 @@ test "nothing in Together is distorted, however many echoes land at once" {
   var sum = silence(delay(echo.distance) + 0.06)
   sum.add(click, 0.0, 0, 0.008)
   sum.add_echo(echo_click, echo, F64(hidden_count) / 100.0)
-  sum.add_echo(high_echo_click, echo, F64(built_count) / 100.0)
+  sum.add_echo(high_echo_click(), echo, F64(built_count) / 100.0)
 
   volume = peak_of(sound) / peak_of(sum)
   expect (peak_of(sound) - min(100.0 * peak_of(sum), 0.9)).abs() < 0.001
