@@ -41,7 +41,7 @@ The **echo strip** shows each echo as a tick, and **Hint** marks where one could
 - Each spot has a pick: All echoes, or a number up to the room's number of panels, where Echo 1 is the dark room's nearest. Picks aren't saved. Leaving the room or starting over returns them all to All echoes, and a hint returns its own spot's.
 - A step, or a press on a dark room's tick, moves you to that spot and clicks in the dark room. If Repeat is on, it starts again from there with the same rooms instead. Comma and period step the spot where you stand, and do nothing past either end.
 - While an echo is picked, the dark room gives that one alone, if it has so many. Your room gives only the chosen panel's, and only its path flashes. Other panels still block it, and panels that share an echo each give it. The ring, the sweep and the beat are those of a whole click.
-- Such a click doesn't count as hearing a room, so it earns no count and shows none of the dark room's ticks. A count that was earned before stays for as long as it would have.
+- Such a click doesn't count as hearing a room, so it earns no count and shows none of the dark room's ticks. A count that was earned before stays for as long as it would have, and otherwise the card says to listen to all echoes. The first screen's advice to click a spot does go.
 - Together is one click, and then both rooms' echoes, with yours an octave higher. If they would overload, the whole sound is turned down. With All echoes, it counts as hearing both rooms.
 - Repeat keeps to Together as it keeps to one room: until you click another way, or take a hint, after which it plays both in turn.
 - If the chosen panel stands on the floor and gives no echo where you stand, the bench gives the first reason that applies: a panel runs through the spot, the chosen one doesn't face it, or a panel is in the way. It names the lowest-numbered panel that would do. A blocked path is drawn up to the nearest panel in its way, which may be another.
@@ -72,6 +72,13 @@ These hold for every input to the functions in site/src/rules.
 - A room is accepted just when all the echoes can be paired at all three spots. An exact copy is always accepted. Looking up each spot's place, and passing it and the panels on to the echoes, is only tested.
 - A panel is always wholly on the floor, and can be put wherever a hidden wall can stand.
 
+**Listening closely.**
+
+- Whatever is picked or chosen, each echo that a click gives is one of the whole click's, with the same distance and side. With All echoes, it gives them all.
+- With an echo picked, the dark room gives just that one, counted from the nearest, or none past its last. Your room gives one echo if the chosen panel stands and its path is clear, and otherwise none. It's the echo from where that path lands, even if panels share it.
+- A panel has a reason just when no click can get to it and straight back. The reason is true, is the first that applies, and blames the lowest-numbered panel that would do.
+- Passing these the right spot, pick and panel is only tested. So are turning their answers into sound and words, where a blocked path ends, and the numbers on the ticks.
+
 **Progress and help.**
 
 - Changing the bench lights a dark room just when the panels are accepted. Starting over isn't judged, so a test shows that no room is matched by an empty floor.
@@ -84,7 +91,7 @@ These hold for every input to the functions in site/src/rules.
 - Nothing but `game.record` saves progress, and the bench is read from what it saves. So a drag, a key, Undo and Redo all get the judging above. That it's given the open room and the right step, and only once a panel is set down, is only tested.
 - Ticks and hints are made only by the functions that hold them back, and by `hints.ask`, which keeps its hint in a private var. That they're given the open room's attempt is only tested.
 - Besides the judging and the hint, only a spot's count and the headline can ask how many echoes pair, or whether the rooms match. That those two wait until they may say is only tested.
-- Only the click, the strip, a hint and a spot's count can ask listening.stet for the two rooms' echoes. No view can work out echoes of its own, apart from the bench's paths and a lit room.
+- Only the click, the strip, a hint and a spot's count can ask listening.stet for the two rooms' echoes. Only the click can ask for a picked echo. No view can work out echoes of its own, apart from the bench's paths, the strip's panel numbers and a lit room.
 - No claim says what a view draws. One of those could still show too much, listening.stet could hand the echoes out another way, and any view can read the hidden walls. Only tests look for that.
 
 ## What's checked as it runs
@@ -97,18 +104,18 @@ These hold for every input to the functions in site/src/rules.
 
 - Each echo's distance and side, against worked answers and a separate search for the wall's nearest place. Which paths are clear is also tested, against a ray tracer.
 - That all 999 rooms are fair: every wall can be heard, and each spot's echoes are at least 40 cm apart. A fingerprint pins every room's name, spots and panels.
-- The sound. Tests find the clicks in the samples, and check their timing and balance. test/sound.py plays the built page in Chromium, with Web Audio's output going to a recording, and checks what each ear gets. No test reaches a real sound device, and nobody has yet judged the sound by ear.
+- The sound. Tests find the clicks in the samples, and check their timing, balance and pitch, and that Together is the undistorted sum of its parts. test/sound.py plays the built page in Chromium, with Web Audio's output going to a recording, and checks what each ear gets. No test reaches a real sound device, and nobody has yet judged the sound by ear.
 - That the help does get noted, so that ticks and hints appear, and that the strip's live counts never show without it. Random games in two tabs check the lighting and the marks against what was on the screens.
 - That a held key is one move, and that a panel passing through a match lights nothing. Random keys are held, overlapped and called off against a model. Random moves check that each change to the bench is answered once.
-- That without the strip, a count shows just when it's been listened for. Random games check each count against what was played.
-- That nothing else on the page gives a dark room away. test/twins.py plays two rooms that differ only in their hidden walls, by the keys, and compares their whole markup after every change.
-- All else that the page draws and does: the ticks, counts, paths, hints and overlay, which panel a press takes, dragging by mouse and finger, interrupted drags, the keys, Repeat, undo, saving, salvaging what's damaged, and two tabs at once.
+- That without the strip, a count shows just when it's been listened for. Random games, some with picks and Together, check each count against what was played, and each sound against the pick and the bench.
+- That nothing else on the page gives a dark room away. test/twins.py plays two rooms that differ only in their hidden walls, by the keys, with every pick at one spot, and compares their whole markup after every change.
+- All else that the page draws and does: the ticks, counts, picks, paths, reasons, hints and overlay, which panel a press takes, dragging by mouse and finger, interrupted drags, the keys, Repeat, undo, saving, salvaging what's damaged, and two tabs at once.
 
 The hidden walls aren't drawn until a match, but they're in the page's code for anyone who looks.
 
 ## The code
 
-site/src/rules has no vars or views. Read it in the order places, geometry, echoes, pairing, room, attempt, progress and aids. The longer proofs are in its folder proofs. Above the rules, game, hands and listening hold the page's state, speaker is the one file that touches Web Audio, and most of the rest are views, each beside its styles and tests. Changing how rooms are grown changes the room behind each link, so a test pins them all.
+site/src/rules has no vars or views. Read it in the order places, geometry, echoes, pairing, room, attempt, progress, aids, closely and silence. The longer proofs are in its folder proofs. Above the rules, game, hands and listening hold the page's state, speaker is the one file that touches Web Audio, and most of the rest are views, each beside its styles and tests. Changing how rooms are grown changes the room behind each link, so a test pins them all.
 
 The page uses Stet's look, icons, dialog, tooltips, shortcuts and extra/undo. It leaves these parts:
 
