@@ -10,11 +10,15 @@ It's written in Stet, whose pages are experimental. It has been tried only in Ch
     stet prove          # proves its claims
     stet release        # writes the site to site/dist
 
+## An open question
+
+**Should a pick give its total before the player has listened for it or had help?** The ticket for "Echo 3 of 4" asks for it everywhere. But without help, nothing drawn may give away a dark room's echoes, and the total would, as would a Later that stopped at the last. The ticket doesn't lift that rule, so it's kept: until then, a pick reads "Echo 3" and can still be empty. That includes a strip that's on but has shown no ticks yet, since the match could still be by ear. To show the total always, make it an exception to that rule, and drop the condition in `aids.pick_on_show`.
+
 ## How to play
 
 Wear headphones, and click a spot in the dark room. A later echo is a farther wall, and the ear that hears it says which side. Take a panel from the rack, drag it to slide it, and drag an end to turn it. **Both** plays the two rooms in turn, and **Repeat** keeps them going while you work, or just one of them if you click in it.
 
-To listen closely, pick one echo with a card's **Earlier** and **Later**, and choose the panel that's to give it. **Together** plays both rooms on one clock, with yours higher, so you can slide the panel until the two land as one. If the panel is silent, the bench says why.
+To listen closely, pick one echo with a card's **Earlier** and **Later**, and choose the panel that's to give it. Once you've compared the rooms from that spot, or had help, the pick says how many there are, as in "Echo 3 of 4". **Together** plays both rooms on one clock, with yours higher, so you can slide the panel until the two land as one. If the panel is silent, the bench says why.
 
 The **echo strip** shows each echo as a tick, and **Hint** marks where one could have come from. Match a room without either, and it's marked as matched by ear. **How to play** has sounds to practice on, and the keys. Your benches are saved in the browser, and a room's address opens the same room for a friend.
 
@@ -29,7 +33,7 @@ The **echo strip** shows each echo as a tick, and **Hint** marks where one could
 - Escape, leaving the window or making another move calls a held key off, and the panel goes back. So does letting go of ⌘, since a Mac hides the keys that came up under it. A key that's still down then does nothing until it's pressed afresh.
 - A move answers with a click in your room, unless Repeat is on, or with a chime if it lights the room. So do Undo and Redo, whenever they change the bench.
 - With the strip off, a spot's pairs are counted only once you've heard both rooms from it as they stand.
-- Without the strip or a hint, nothing drawn gives away a dark room's echoes, apart from those counts and the ring's reach. A click's ring and sweep stop 2.2 m past the farthest echo of either room, and that isn't help.
+- Without the strip or a hint, nothing drawn gives away a dark room's echoes, apart from those counts and the ring's reach. A pick's total only repeats what such a count has said. A click's ring and sweep stop 2.2 m past the farthest echo of either room, and that isn't help.
 - A match is by ear if neither the dark room's ticks nor a hint has been on show since the room was last started over, in any tab. A room keeps its best mark.
 - Starting over forgets the help, even after the room was seen lit. The page can't know what a player remembers.
 - In a tab that has missed another's saves, a move changes only its own panel, and Undo and Redo leave the newer bench alone.
@@ -38,8 +42,11 @@ The **echo strip** shows each echo as a tick, and **Hint** marks where one could
 **Listening closely.**
 
 - An echo that's heard alone or in Together is one that the whole click gives, with the same delay and side. A room still matches only on all of its echoes, from all three spots.
-- Each spot has a pick: All echoes, or a number up to the room's number of panels, where Echo 1 is the dark room's nearest. Picks aren't saved. Leaving the room or starting over returns them all to All echoes, and a hint returns its own spot's.
-- A step, or a press on a dark room's tick, moves you to that spot and clicks in the dark room. If Repeat is on, it starts again from there with the same rooms instead. Comma and period step the spot where you stand, and do nothing past either end.
+- Each spot has a pick: All echoes, or a number, where Echo 1 is the dark room's nearest. Every echo of the dark room can be picked. Picks aren't saved. Leaving the room or starting over returns them all to All echoes, and a hint returns its own spot's.
+- A pick reads "Echo 3 of 4", and Later stops at the last. The total is the number of echoes that the dark room gives from that spot, whatever is on the bench. A total that's shown is the true one, and the number beside it is never larger.
+- The total is held back until that spot's count has been listened for, the dark room's ticks or a hint have been on show at any spot, or the room is lit. Until then, a pick reads "Echo 3", and runs up to the room's number of panels.
+- A total that was listened for stays when a move takes the count away, until you leave the room, reload or start over. If a pick is past the last echo when its total appears, it becomes the last, without a click.
+- A step, or a press on a dark room's tick, moves you to that spot and clicks in the dark room. If Repeat is on, it starts again from there with the same rooms instead. Comma and period step the spot where you stand, and do nothing past either end: they make no click, and don't interrupt Repeat.
 - While an echo is picked, the dark room gives that one alone, if it has so many. Your room gives only the chosen panel's, and only its path flashes. Other panels still block it, and panels that share an echo each give it. The ring, the sweep and the beat are those of a whole click.
 - Such a click doesn't count as hearing a room, so it earns no count and shows none of the dark room's ticks. A count that was earned before stays for as long as it would have, and otherwise the card says to listen to all echoes. The first screen's advice to click a spot does go.
 - Together is one click, and then both rooms' echoes, with yours an octave higher. If they would overload, the whole sound is turned down. With All echoes, it counts as hearing both rooms.
