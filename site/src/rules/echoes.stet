@@ -27,6 +27,7 @@ pub fn reflections(walls: [Wall], spot: Point) -> List<Reflection> {
   claim terminates
 
   // Each wall gives at most one echo.
+  claim result.size <= walls.size
   claim every later in 0..result.size {
     every earlier in 0..later { result[earlier].wall < result[later].wall }
   }
