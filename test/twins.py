@@ -59,14 +59,16 @@ window.hear = key => Promise.all([new Promise(done => { window.on_silence = done
 UNHELPED = [
     ("with the strip switched off", 'await tap("s")'),
     ("in a click in the dark room", 'await hear("d")'),
-    ("in both rooms from B", 'await hear("b")'),
     ("as a panel comes out", 'await hear("1")'),
+    # From B, the second room has no fourth or fifth echo. A count would bring B's total, so the
+    # first step cuts Both short, before it gets to the player's room.
+    ("on going to B", 'await tap("b")'),
+    *((f"in Together at echo {number}", 'await tap("."); await hear("t")') for number in range(1, 6)),
+    ("on stepping back to all echoes", 'for (let step = 0; step < 5; step++) await tap(",")'),
+    ("in both rooms from B", 'await hear("b")'),
     ("as it crosses the floor", 'await hold("ArrowDown", 50); await hold("e", 18)'),
     ("in a click while it's held", 'await hear("c")'),
     ("as it goes back", 'await tap("Escape")'),
-    # From B, the second room has no fourth or fifth echo.
-    ("on going back to B", 'await tap("b")'),
-    *((f"in Together at echo {number}", 'await tap("."); await hear("t")') for number in range(1, 6)),
 ]
 
 # This shows that the comparison can fail.

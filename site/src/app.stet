@@ -50,8 +50,12 @@ claim never uses listening.comparison_at except [
 claim never uses closely.returns except [listening.click_once]
 claim never uses closely.givers except [Strip]
 
+// A pick's total comes by way of aids too, which holds it back until there's been a count or help.
+claim never uses aids.pick_on_show except [listening.show_picks]
+
 claim never uses Room.echoes_of except [
   listening.compare_all,
+  aids.pick_on_show,
   closely.returns,
   hint.choose,
   Room.accepts,

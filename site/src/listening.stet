@@ -3,6 +3,7 @@
 import storage
 import ./game
 import ./hands
+import ./rules/aids { ShownPick }
 import ./rules/attempt { Layout, standing }
 import ./rules/closely { Pick, all_echoes }
 import ./rules/pairing { Comparison }
@@ -38,16 +39,28 @@ var repeated: List<Source> = []
 var heard = Set<Spot>()
 var heard_layouts = Map<Spot, Layout>()
 
+// The spots that have had a count that was listened for, even if a move has since taken it away.
+var counted = Set<Spot>()
+
 live strip_choice = storage.slot("strip", true)
 pub live shows_strip = @strip_choice.value
 
 live comparisons = compare_all()
+live shown_picks = show_picks()
 
 pub live has_begun = @has_clicked or game.current.is_lit
 
 // This has a name so that a claim in app.stet can allow it.
 fn compare_all() -> List<Comparison> {
   Spot.all.map(from => game.hidden.compare(standing(hands.layout), from))
+}
+
+// So does this.
+fn show_picks() -> List<ShownPick> {
+  Spot.all.map(from => {
+    asked = @picks.get(from) else all_echoes
+    aids.pick_on_show(game.current, game.hidden, from, @counted.has(from), asked)
+  })
 }
 
 pub fn comparison_at(from: Spot) -> Comparison { @comparisons[Int(from)] }
@@ -57,8 +70,20 @@ pub fn has_heard(from: Spot) -> Bool { @heard.has(from) or game.current.is_lit }
 // Without the strip, a spot's pairs are counted only once both rooms have been heard from it as
 // they stand. Otherwise a player could find a wall just by watching the count.
 pub fn can_count_pairs(from: Spot) -> Bool {
-  has_heard(from)
-    and (@shows_strip or game.current.is_lit or @heard_layouts.get(from) == hands.layout)
+  game.current.is_lit or (@shows_strip and has_heard(from)) or has_heard_both(from)
+}
+
+fn has_heard_both(from: Spot) -> Bool {
+  @heard.has(from) and @heard_layouts.get(from) == hands.layout
+}
+
+// A count can come from a click, or from a panel going back to where it was heard.
+task note_counts {
+  run while Spot.all.any(from => not @counted.has(from) and has_heard_both(from))
+
+  for from in Spot.all {
+    if has_heard_both(from) { @counted.add(from) }
+  }
 }
 
 pub fn set_strip(is_on: Bool) { @strip_choice.set(is_on) }
@@ -94,10 +119,12 @@ pub fn point_out(from: Spot, source: Source, after: Duration = 0s) {
   sound_clicks(from, [source], [:hidden, :yours], after: after)
 }
 
-pub fn pick_at(from: Spot) -> Pick { @picks.get(from) else all_echoes }
+pub fn pick_at(from: Spot) -> Pick { @shown_picks[Int(from)].pick }
+
+pub fn total_at(from: Spot) -> Int? { @shown_picks[Int(from)].total }
 
 pub fn can_step(from: Spot, by: Int) -> Bool {
-  all_echoes <= pick_at(from) + by <= game.hidden.panels.size
+  all_echoes <= pick_at(from) + by <= @shown_picks[Int(from)].last
 }
 
 pub fn step(from: Spot, by: Int) {
@@ -163,6 +190,7 @@ pub fn forget() {
   @picks.clear()
   @heard.clear()
   @heard_layouts.clear()
+  @counted.clear()
 }
 
 pub fn fall_silent() {

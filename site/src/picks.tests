@@ -9,7 +9,7 @@ with test_tabs, Speaker = FakeSpeaker {}
 const left_50 = 15
 const right_70 = 95
 
-test "Later steps through the echoes one at a time, and past the last there's just the click" {
+test "Later steps through the echoes, and with no total yet, past the last there's just the click" {
   tab = open_without_strip(8)
   expect picks(tab) == List.filled(3, "All echoes") and tab.is_disabled("Earlier at A")
   alone = [[(282, 42)], [(457, 7)], [(788, left_50)], [(949, 46)], [(1140, right_70)], []]
@@ -38,7 +38,7 @@ test "each spot keeps its own pick, until a hint for that spot or a reload" {
   }
 
   tab.click("Hint")
-  expect picks(tab) == ["Echo 5", "All echoes", "Echo 2"] and last_played().size > 1
+  expect picks(tab) == ["Echo 5 of 5", "All echoes", "Echo 2 of 4"] and last_played().size > 1
   tab.reload()
   expect picks(tab) == List.filled(3, "All echoes")
 }

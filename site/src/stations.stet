@@ -48,7 +48,13 @@ view Picker(spot: Spot) {
       <Icon name={icons.chevron_left}/>"Earlier"
     </StepButton>
     <p class="pick" class.single={@pick != all_echoes} aria-live="polite">
-      if @pick == all_echoes { "All echoes" } else { "Echo {@pick}" }
+      if @pick == all_echoes {
+        "All echoes"
+      } else if listening.total_at(spot) is some(total) {
+        "Echo {@pick} of {total}"
+      } else {
+        "Echo {@pick}"
+      }
     </p>
     <StepButton spot={spot} by={1} label="Later">
       "Later"<Icon name={icons.chevron_right}/>

@@ -46,12 +46,14 @@ fn drawn(tab: BrowserTab) -> List<Panel?> {
 }
 
 // What a player has heard: the dark room from some spots, and their own as it then stood.
-// `picked` has the number of each spot's echo, or 0 for all of them.
+// `picked` has the number of each spot's echo, or 0 for all of them. `counted` has the spots that
+// have had a count.
 data Ears {
   sounds: Int = 0,
   dark_room: Set<Spot> = Set(),
   own: Map<Spot, List<Panel?>> = Map(),
   picked: [Int; 3] = [0, 0, 0],
+  counted: Set<Spot> = Set(),
 }
 
 // The echoes that a click should give in each room, by the pick and the bench that's drawn.
@@ -65,7 +67,17 @@ fn Ears.expected(self, tab: BrowserTab, spot: Spot) -> (List<Echo>, List<Echo>) 
 }
 
 fn Ears.listen(edit self, tab: BrowserTab) {
-  if Speaker.play.calls.size == @sounds { return }
+  if Speaker.play.calls.size > @sounds { @hear_latest(tab) }
+  @note_counts(tab)
+}
+
+fn Ears.note_counts(edit self, tab: BrowserTab) {
+  for index, text in tab.texts(css(".tally")) {
+    if text.contains("paired") { @counted.add(Spot.all[index]) }
+  }
+}
+
+fn Ears.hear_latest(edit self, tab: BrowserTab) {
   @sounds = Speaker.play.calls.size
   label = tab.name_of(css(".sounding"))
   for spot in Spot.all {
@@ -99,6 +111,13 @@ fn Ears.tally(self, spot: Spot, panels: List<Panel?>) -> Text {
   count_pairs(corner.compare(panels.filter_map(slot => slot), spot))
 }
 
+// The corner has two echoes at every spot.
+fn Ears.pick(self, spot: Spot) -> Text {
+  pick = @picked[Int(spot)]
+  if pick == 0 { return "All echoes" }
+  if @counted.has(spot) { "Echo {pick} of 2" } else { "Echo {pick}" }
+}
+
 const keys: List<Str> = [
   "a", "b", "c", "d", "y", "r", "1", "2", "backspace", "escape", "ctrl+z", "ctrl+shift+z",
 ]
@@ -125,7 +144,11 @@ test "without the strip, a spot has a count just when both rooms were heard from
         tab.key_up(key)
       } else {
         key = ["up", "down", "left", "e"][rng.below(4)]
-        hold(tab, key, 1 + rng.below(3))
+        for step in 0..1 + rng.below(3) {
+          if step == 0 { tab.key_down(key) } else { tab.key_repeat(key) }
+          ears.note_counts(tab)
+        }
+
         down = key
       }
       7..=10 => for _ in 0..8 {
@@ -139,7 +162,7 @@ test "without the strip, a spot has a count just when both rooms were heard from
     panels = drawn(tab)
     expect is_dark(tab)
     expect tab.texts(css(".tally")) == Spot.all.map(spot => ears.tally(spot, panels))
-    expect picks(tab) == ears.picked.map(it => if it == 0 { "All echoes" } else { "Echo {it}" })
+    expect picks(tab) == Spot.all.map(spot => ears.pick(spot))
     counts += tab.count(css(".counted"))
   }
 

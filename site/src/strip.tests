@@ -125,7 +125,7 @@ test "one echo shows no ticks, and a press on a tick picks it"
     key => tab.press_in(fourth, key)
   }
 
-  expect picks(tab) == ["Echo 4", "All echoes", "All echoes"] and last_played() == [(949, 46)]
+  expect picks(tab) == ["Echo 4 of 5", "All echoes", "All echoes"] and last_played() == [(949, 46)]
   expect tab.name_of(css(".picked")) == fourth
     and tab.name_of(css(".sounding")) == "Dark room from A"
   tab.press("3")
@@ -169,6 +169,6 @@ test "a finger picks the nearest tick, even through the sweep and one of the pla
   for (x, y, pick) in [(130.0, 0.0, 1), (365.0, -20.0, 3), (380.0, -20.0, 4), (525.0, 40.0, 5)] {
     tab.finger_down(css("#station-a .strip"), x, y)
     tab.finger_up()
-    expect picks(tab)[0] == "Echo {pick}"
+    expect picks(tab)[0] == "Echo {pick} of 5"
   }
 }

@@ -6,8 +6,7 @@ import ./panel { Panel }
 import ./places { Blend, is_clear_reflection, reflect_together }
 import ./room { Room, Spot }
 
-// Echo 1 is the dark room's nearest. The numbers run up to the room's number of panels, and not of
-// echoes, which the page mustn't give away. 0 is all of them.
+// Echo 1 is the dark room's nearest. 0 is all of them. aids.stet says how far the numbers run.
 pub type Pick = Int where it >= 0
 
 pub const all_echoes = 0
