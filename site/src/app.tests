@@ -56,6 +56,22 @@ test "on a phone, a finger can pick an echo and play Together at any spot" {
     and not tab.overflows_horizontally(css("#station-a"))
 }
 
+test "a pick with its total stays on one line between the buttons, which don't move" {
+  tab = open_blank_tab()
+  tab.resize(each(320, 390, 961, 1280), 800)
+  tab.visit("/?room=8")
+  tab.click("Dark room from C")
+  row = css("#station-c .picker > *")
+  before = tab.bounding_boxes(row)
+  for step in ["Later", "Later", "Later", "Later", "Earlier", "Later"] {
+    tab.click("{step} at C")
+    expect tab.bounding_boxes(row) == before
+    expect not tab.overflows_horizontally(css("#station-c .pick"))
+  }
+
+  expect picks(tab)[2] == "Echo 4 of 4" and not tab.overflows_horizontally(css("#station-c"))
+}
+
 test "the keys still work once the button that had the focus is disabled" {
   tab = open_tab("/")
   tab.click("Later at A")

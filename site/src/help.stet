@@ -90,6 +90,10 @@ view ListeningClosely() {
       "panel's. Go back to All echoes to get a count."
     </li>
     <li>
+      "Once a spot has had a count, or you've had help, its pick gives the total, as in “Echo 3 of "
+      "4”, and Later stops at the last. Until then, a pick past the last echo is just the click."
+    </li>
+    <li>
       <b>"Together"</b>
       " plays both rooms after one click, with yours higher. If yours comes first, "
       "the panel is too near. Switch on Repeat, press Together, and slide it until the two land as one."

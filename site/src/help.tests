@@ -29,6 +29,7 @@ test "the help teaches listening closely, and lists its keys" {
   tab.click("How to play")
   expect tab.texts(css(".help b")) == ["Later", "Earlier", "Together"]
   expect tab.has_text(role(:dialog), "the bench says why")
+  expect tab.has_text(role(:dialog), "gives the total, as in “Echo 3 of 4”")
   tab.click("Keys")
   for (label, key) in [("Both rooms together", "T"), ("Earlier echo", ","), ("Later echo", ".")] {
     at = tab.texts(css(".shortcuts dt")).find(label) else panic("{label} isn't listed")

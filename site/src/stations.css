@@ -32,8 +32,9 @@ h3 {
 .tally.counted { color: var(--ink) }
 .tally.matched { color: var(--paired) }
 
-.picker { display: grid; grid-template-columns: repeat(3, 1fr); gap: 4px; align-items: center }
-.pick { margin: 0; color: var(--faint); font-size: 0.875rem; text-align: center }
+/* The middle has room for the longest pick, so that the buttons stay put. */
+.picker { display: grid; grid-template-columns: 1fr minmax(5.5rem, 1fr) 1fr; gap: 4px; align-items: center }
+.pick { margin: 0; color: var(--faint); font-size: 0.875rem; text-align: center; white-space: nowrap }
 .pick.single { color: var(--hidden); font-weight: 600 }
 
 .buttons { display: flex; gap: 4px }
