@@ -59,6 +59,7 @@ The **echo strip** shows each echo as a tick, and **Hint** marks where one could
 
 - Stacked panels of different lengths may, in rare places, give two echoes or none, since their ends are rounded to whole centimeters. Exact ends could change the grown rooms, and keeping each room's link matters more.
 - A bench that was edited by hand isn't judged until its next move. If it matches, it stays dark until then, and Hint does nothing.
+- If another tab starts the room over, the totals that help or a match brought are held back again. A pick that was past the last echo, and hasn't been stepped since, then goes back to its old number.
 - A crash, or two tabs saving at one instant, can lose the latest moves.
 
 ## What's proved
@@ -83,6 +84,7 @@ These hold for every input to the functions in site/src/rules.
 
 - Whatever is picked or chosen, each echo that a click gives is one of the whole click's, with the same distance and side. With All echoes, it gives them all.
 - With an echo picked, the dark room gives just that one, counted from the nearest, or none past its last. Your room gives one echo if the chosen panel stands and its path is clear, and otherwise none. It's the echo from where that path lands, even if panels share it.
+- A total is the number of the dark room's echoes at that spot, and the pick is never larger. Picks reach every echo, and a pick that has an echo keeps its number. They stop at the total, or at the number of panels while it's held back.
 - A panel has a reason just when no click can get to it and straight back. The reason is true, is the first that applies, and blames the lowest-numbered panel that would do.
 - Passing these the right spot, pick and panel is only tested. So are turning their answers into sound and words, where a blocked path ends, and the numbers on the ticks.
 
@@ -92,13 +94,14 @@ These hold for every input to the functions in site/src/rules.
 - A move changes its own panel and no other. Undo and Redo replace only the bench that they expect.
 - A new match is by ear if no help has been noted, and never if some has. Only starting over darkens a room or forgets the help. No step lowers a mark, or changes another room's attempt.
 - The dark room's ticks, and which ticks pair, are held back until help has been noted or the room is lit. A hint is held back until help has been noted.
+- A pick's total is given just when help has been noted, the room is lit or the spot has had a count. Remembering which spots have had one is only tested.
 
 **The page's handlers.** The compiler checks the claims in app.stet for every handler, action and task, including any that's added later.
 
 - Nothing but `game.record` saves progress, and the bench is read from what it saves. So a drag, a key, Undo and Redo all get the judging above. That it's given the open room and the right step, and only once a panel is set down, is only tested.
 - Ticks and hints are made only by the functions that hold them back, and by `hints.ask`, which keeps its hint in a private var. That they're given the open room's attempt is only tested.
 - Besides the judging and the hint, only a spot's count and the headline can ask how many echoes pair, or whether the rooms match. That those two wait until they may say is only tested.
-- Only the click, the strip, a hint and a spot's count can ask listening.stet for the two rooms' echoes. Only the click can ask for a picked echo. No view can work out echoes of its own, apart from the bench's paths, the strip's panel numbers and a lit room.
+- Only the click, the strip, a hint and a spot's count can ask listening.stet for the two rooms' echoes. Only the click can ask for a picked echo, and only `listening.show_picks` can work out a pick's total. No view can work out echoes of its own, apart from the bench's paths, the strip's panel numbers and a lit room.
 - No claim says what a view draws. One of those could still show too much, listening.stet could hand the echoes out another way, and any view can read the hidden walls. Only tests look for that.
 
 ## What's checked as it runs
@@ -114,9 +117,9 @@ These hold for every input to the functions in site/src/rules.
 - The sound. Tests find the clicks in the samples, and check their timing, balance and pitch, and that Together is the undistorted sum of its parts. test/sound.py plays the built page in Chromium, with Web Audio's output going to a recording, and checks what each ear gets. No test reaches a real sound device, and nobody has yet judged the sound by ear.
 - That the help does get noted, so that ticks and hints appear, and that the strip's live counts never show without it. Random games in two tabs check the lighting and the marks against what was on the screens.
 - That a held key is one move, and that a panel passing through a match lights nothing. Random keys are held, overlapped and called off against a model. Random moves check that each change to the bench is answered once.
-- That without the strip, a count shows just when it's been listened for. Random games, some with picks and Together, check each count against what was played, and each sound against the pick and the bench.
-- That nothing else on the page gives a dark room away. test/twins.py plays two rooms that differ only in their hidden walls, by the keys, with every pick at one spot, and compares their whole markup after every change.
-- All else that the page draws and does: the ticks, counts, picks, paths, reasons, hints and overlay, which panel a press takes, dragging by mouse and finger, interrupted drags, the keys, Repeat, undo, saving, salvaging what's damaged, and two tabs at once.
+- That without the strip, a count shows just when it's been listened for. Random games, some with picks and Together, check each count against what was played, each sound against the pick and the bench, and each total against the counts that have shown.
+- That nothing else on the page gives a dark room away. test/twins.py plays two rooms that differ only in their hidden walls, by the keys, with every pick at a spot that has had no count, and compares their whole markup after every change.
+- All else that the page draws and does: the ticks, counts, picks and their totals, paths, reasons, hints and overlay, which panel a press takes, dragging by mouse and finger, interrupted drags, the keys, Repeat, undo, saving, salvaging what's damaged, and two tabs at once.
 
 The hidden walls aren't drawn until a match, but they're in the page's code for anyone who looks.
 
