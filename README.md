@@ -64,45 +64,45 @@ The **echo strip** shows each echo as a tick, and **Hint** marks where one could
 
 ## What's proved
 
-These hold for every input to the functions in site/src/rules.
+These rules hold for every input to the functions in site/src/rules. The proofs stop there. That the page gives those functions the right room, spot, panels and pick, and turns their answers into the right sounds, words and pictures, is only tested.
 
-**Echoes.** These are stated of exact places on the floor, in places.stet, which shares no arithmetic with the code.
+**Echoes.** The claims speak of exact places on the floor (places.stet), and share no arithmetic with the code.
 
-- A wall echoes only if some place on it faces the spot squarely, and no place on any wall lies on the path short of it.
+- A wall echoes only if some part of it faces the spot squarely, and no wall touches the path before it gets there.
 - Every such path is heard, and only once, even where walls overlap exactly. No wall gives a spot two echoes.
-- The proof stops at which walls echo. Each echo's distance and side are only tested, and so is turning a panel's middle and angle into its two ends.
+- So which walls echo is proved. Each echo's distance and side are only tested, and so is finding a panel's two ends from its middle and angle.
 
 **Comparing.**
 
-- A pairing is one to one, its pairs are within 30 cm and 10°, and no other pairing has more pairs.
-- The counts of pairs and strays, and both rooms' paired ticks, all come from one such pairing. A paired tick has one like it in the other room, and two unpaired ticks from different rooms never sound alike.
-- A hint can be found for every bench that isn't a match, and names an echo that this pairing leaves over. Which of those it names is only tested.
-- A room is accepted just when all the echoes can be paired at all three spots. An exact copy is always accepted. Looking up each spot's place, and passing it and the panels on to the echoes, is only tested.
-- A panel is always wholly on the floor, and can be put wherever a hidden wall can stand.
+- Echoes pair one to one, within 30 cm and 10°, and as many pair as can.
+- The counts of pairs and strays agree with both rooms' ticks. A paired tick has one like it in the other room, and two unpaired ticks from different rooms never sound alike.
+- Every bench that isn't a match has a hint, which names an echo that has no partner. Which of those it names is only tested.
+- A room is accepted just when all the echoes can be paired at all three spots. An exact copy is always accepted.
+- A panel is always wholly on the floor, and may stand wherever a hidden wall can. That dragging and the keys can get it there is only tested.
 
 **Listening closely.**
 
 - Whatever is picked or chosen, each echo that a click gives is one of the whole click's, with the same distance and side. With All echoes, it gives them all.
-- With an echo picked, the dark room gives just that one, counted from the nearest, or none past its last. Your room gives one echo if the chosen panel stands and its path is clear, and otherwise none. It's the echo from where that path lands, even if panels share it.
-- A total is the number of the dark room's echoes at that spot, and the pick is never larger. Picks reach every echo, and a pick that has an echo keeps its number. They stop at the total, or at the number of panels while it's held back.
-- A panel has a reason just when no click can get to it and straight back. The reason is true, is the first that applies, and blames the lowest-numbered panel that would do.
-- Passing these the right spot, pick and panel is only tested. So are turning their answers into sound and words, where a blocked path ends, and the numbers on the ticks.
+- With an echo picked, the dark room gives just that one, counted from the nearest, or none past its last. Your room gives the chosen panel's echo if its path is clear, even if panels share it, and otherwise none.
+- A total is the number of the dark room's echoes at that spot, and the pick beside it is never larger. Each echo's number is allowed as a pick, and is never changed to another. That Earlier, Later and the keys reach every echo, and stop at the last pick, is only tested.
+- A panel has a reason to be silent just when no click can get to it and straight back. The reason is true, is the first that applies, and blames the lowest-numbered panel that would do. Where a blocked path ends is only tested, as are the panel numbers on the ticks.
 
-**Progress and help.**
+**Progress and help.** Help is *noted* when the page records that the dark room's ticks or a hint have been on show. That it does so at the right time is only tested.
 
-- Changing the bench lights a dark room just when the panels are accepted. Starting over isn't judged, so a test shows that no room is matched by an empty floor.
-- A move changes its own panel and no other. Undo and Redo replace only the bench that they expect.
-- A new match is by ear if no help has been noted, and never if some has. Only starting over darkens a room or forgets the help. No step lowers a mark, or changes another room's attempt.
+- A change to the bench lights a dark room just when the panels are accepted. That this waits until a panel is set down is only tested. Starting over isn't judged, so a test shows that an empty floor matches no room.
+- A move changes its own panel and no other. Undo and Redo do nothing unless the saved bench is the one that they expect.
+- A new match is by ear if no help has been noted, and never if some has.
+- Only starting over darkens a room or forgets the help. Nothing that you do in a room lowers a mark, or changes another room's progress.
 - The dark room's ticks, and which ticks pair, are held back until help has been noted or the room is lit. A hint is held back until help has been noted.
 - A pick's total is given just when help has been noted, the room is lit or the spot has had a count. Remembering which spots have had one is only tested.
 
-**The page's handlers.** The compiler checks the claims in app.stet for every handler, action and task, including any that's added later.
+**Which code may call what.** The compiler checks the claims in app.stet across the whole page, including code that's added later.
 
-- Nothing but `game.record` saves progress, and the bench is read from what it saves. So a drag, a key, Undo and Redo all get the judging above. That it's given the open room and the right step, and only once a panel is set down, is only tested.
-- Ticks and hints are made only by the functions that hold them back, and by `hints.ask`, which keeps its hint in a private var. That they're given the open room's attempt is only tested.
-- Besides the judging and the hint, only a spot's count and the headline can ask how many echoes pair, or whether the rooms match. That those two wait until they may say is only tested.
-- Only the click, the strip, a hint and a spot's count can ask listening.stet for the two rooms' echoes. Only the click can ask for a picked echo, and only `listening.show_picks` can work out a pick's total. No view can work out echoes of its own, apart from the bench's paths, the strip's panel numbers and a lit room.
-- No claim says what a view draws. One of those could still show too much, listening.stet could hand the echoes out another way, and any view can read the hidden walls. Only tests look for that.
+- Only two functions write to the browser's storage: one for progress, and one for the strip's switch. That every move is saved by the proved steps above, and that the bench on the screen is the saved one, is only tested.
+- Only the code that holds ticks, hints and totals back, and the Hint button's own, may ask the rules for them.
+- Only the judging, the hint, a spot's count and the headline may ask how many echoes pair, or whether the rooms match. That the count and the headline wait until they may say is only tested.
+- Only the parts that app.stet lists may ask for a room's echoes, such as the click, the strip and a lit room.
+- These catch slips, but don't prove that a dark room stays secret. Any view can read the hidden walls and work out their echoes another way, and no claim says what a view draws. That nothing is given away is only tested.
 
 ## What's checked as it runs
 
