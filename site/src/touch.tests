@@ -1,0 +1,54 @@
+// What a finger does on the bench, on screens that can't show the whole page.
+import test_tabs { BrowserTab, css, open_blank_tab }
+import ./player { FakeSpeaker, bench }
+import ./speaker { Speaker }
+
+with test_tabs, Speaker = FakeSpeaker {}
+
+fn open_on_phone(width: Int, height: Int, room: Int = 1) -> BrowserTab {
+  tab = open_blank_tab()
+  tab.add_touch_screen()
+  tab.resize(width, height)
+  tab.visit("/?room={room}")
+  tab
+}
+
+// Slides a finger between two places on the bench, and gives how many pixels the page scrolled
+// down.
+fn swipe(tab: BrowserTab, from: (F64, F64), to: (F64, F64)) -> F64 {
+  tab.finger_down(bench, from.0, from.1)
+  before = tab.bounding_box(bench).y
+  tab.finger_move(bench, to.0, to.1)
+  tab.finger_up()
+  before - tab.bounding_box(bench).y
+}
+
+fn is_on_screen(tab: BrowserTab, target: Str, height: Int) -> Bool {
+  box = tab.bounding_box(target)
+  box.y >= 0.0 and box.y + box.height <= F64(height)
+}
+
+test "on a phone held sideways, the bench fits, and swipes on it reach the rack and the dark room" {
+  (width, height) = each((740, 360), (667, 375))
+  tab = open_on_phone(width, height)
+  expect tab.bounding_box(bench).height <= F64(height)
+  expect swipe(tab, (100.0, 600.0), (100.0, 300.0)) > 0.0
+  expect is_on_screen(tab, css(".rack"), height)
+  expect swipe(tab, (100.0, 350.0), (100.0, 690.0)) < 0.0
+  expect swipe(tab, (100.0, 50.0), (100.0, 550.0)) < 0.0
+  expect is_on_screen(tab, "Spot A in the dark room", height)
+}
+
+test "on a phone, empty floor scrolls the page, while a panel slides and turns, and a spot clicks" {
+  (width, height) = each((740, 360), (667, 375), (390, 844))
+  tab = open_on_phone(width, height)
+  tab.tap("Panel 1")
+  expect swipe(tab, (500.0, 180.0), (500.0, 380.0)) == 0.0
+  expect tab.name_of(css(".panel")) == "Panel 1: 5.0 m across, 3.8 m down, turned 0°"
+  expect swipe(tab, (750.0, 380.0), (700.0, 580.0)) == 0.0
+  expect tab.name_of(css(".panel")) == "Panel 1: 5.0 m across, 3.8 m down, turned 45°"
+  tab.tap("Spot C in your room")
+  expect tab.name_of(css(".sounding")) == "Your room from C"
+  expect swipe(tab, (900.0, 300.0), (900.0, 600.0)) < 0.0
+  expect tab.name_of(css(".panel")) == "Panel 1: 5.0 m across, 3.8 m down, turned 45°"
+}
