@@ -1,6 +1,7 @@
 // What a finger does on the bench, on screens that can't show the whole page.
+import random
 import test_tabs { BrowserTab, css, open_blank_tab }
-import ./player { FakeSpeaker, bench }
+import ./player { FakeSpeaker, bench, press_all }
 import ./speaker { Speaker }
 
 with test_tabs, Speaker = FakeSpeaker {}
@@ -51,4 +52,46 @@ test "on a phone, empty floor scrolls the page, while a panel slides and turns, 
   expect tab.name_of(css(".sounding")) == "Your room from C"
   expect swipe(tab, (900.0, 300.0), (900.0, 600.0)) < 0.0
   expect tab.name_of(css(".panel")) == "Panel 1: 5.0 m across, 3.8 m down, turned 45°"
+}
+
+test "on any screen, the whole bench can be seen at once, at the dark room's scale" {
+  tab = open_on_phone(390, 844, room: 8)
+  for width in [320, 568, 667, 760, 761, 932, 1280] {
+    for height in [240, 320, 375, 540, 844] {
+      tab.resize(width, height)
+      (yours, hidden) = (tab.bounding_box(bench), tab.bounding_box(css("#dark-room")))
+      expect yours.height <= F64(height) and yours.width >= 240.0
+      expect (yours.width - hidden.width).abs() < 0.1
+    }
+  }
+}
+
+test "on any screen, a swipe from anywhere on the bench moves a panel or the page, but never both" {
+  set_time_limit(120s)
+  (width, height) = each((568, 320), (844, 390), (390, 500), (1024, 600))
+  tab = open_on_phone(width, height, room: 8)
+
+  // The panel lies from 3 m to 7 m across, 1.8 m down. The floor also has a hint's marks and a
+  // path.
+  press_all(tab, "1 h")
+  laid_out = tab.name_of(css(".panel"))
+  var rng = random.new(width)
+  for try_number in 0..12 {
+    is_on_panel = try_number % 3 == 0
+    (x, y) = if is_on_panel {
+      (300 + rng.below(401), 150 + rng.below(61))
+    } else {
+      (rng.below(1001), 300 + rng.below(200))
+    }
+
+    // The page may be at one of its ends, so a swipe that moves nothing is tried the other way too.
+    has_scrolled = [150, -150].any(by => {
+      tab.name_of(css(".panel")) == laid_out
+        and swipe(tab, (F64(x), F64(y)), (F64(x), F64(y + by))) != 0.0
+    })
+
+    has_moved = tab.name_of(css(".panel")) != laid_out
+    expect (has_moved, has_scrolled) == (is_on_panel, not is_on_panel)
+    if has_moved { tab.press("ctrl+z") }
+  }
 }
