@@ -36,7 +36,16 @@ h1 { margin: 0; font-size: 1.5rem; font-weight: 500; letter-spacing: 0 }
 .side.yours { --tint: var(--yours) }
 .side.hidden-room { --tint: var(--hidden) }
 
-.frame { position: relative; overflow: hidden; border: 1px solid var(--edge); border-radius: 14px }
+/* On a low screen, a floor shrinks until it fits with the 64px that the rack needs. It's 1040 by 740. */
+.frame {
+  position: relative;
+  justify-self: center;
+  box-sizing: border-box;
+  width: min(100%, (100svh - 64px) * 1040 / 740);
+  overflow: hidden;
+  border: 1px solid var(--edge);
+  border-radius: 14px;
+}
 
 .frame > h2 {
   position: absolute;

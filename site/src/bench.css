@@ -1,4 +1,7 @@
-#bench { background: radial-gradient(circle at 50% 45%, #262019, #181512 80%); touch-action: none }
+#bench { background: radial-gradient(circle at 50% 45%, #262019, #181512 80%) }
+
+/* A finger on a panel moves it. Anywhere else on the bench, it scrolls the page. */
+.panels { touch-action: none }
 
 /* A reason has to be read even over a panel. */
 .caption:not(:empty) { width: fit-content; margin-inline: auto; padding-inline: 6px; border-radius: 6px; background: #181512cc }

@@ -80,12 +80,15 @@ fn is_heard(click: Click, wall: Wall, place: Point) -> Bool {
 }
 
 // The panels' unseen margins overlap, so a press on any of them goes to the nearest panel. It's
-// kept from moving the focus, which would choose the panel on top instead.
+// kept from moving the focus, which would choose the panel on top instead. A finger's moves
+// are kept from scrolling, for browsers that ignore `touch-action` inside an <svg>.
 view Panels() {
   <g
+    class="panels"
     on.pointerdown={hands.grab_nearest(event)}
     on.pointermove={hands.drag(event)}
     on.mousedown.prevent={}
+    on.touchmove.prevent={}
   >
     for index, panel in standing(hands.layout) key index { <Margins wall={panel.wall()}/> }
     for index, slot in hands.layout key index {

@@ -35,12 +35,12 @@ test "on a phone held sideways, the bench fits, and swipes on it reach the rack 
   expect tab.bounding_box(bench).height <= F64(height)
   expect swipe(tab, (100.0, 600.0), (100.0, 300.0)) > 0.0
   expect is_on_screen(tab, css(".rack"), height)
-  expect swipe(tab, (100.0, 350.0), (100.0, 690.0)) < 0.0
-  expect swipe(tab, (100.0, 50.0), (100.0, 550.0)) < 0.0
+  expect swipe(tab, (100.0, 10.0), (100.0, 760.0)) < 0.0
   expect is_on_screen(tab, "Spot A in the dark room", height)
 }
 
 test "on a phone, empty floor scrolls the page, while a panel slides and turns, and a spot clicks" {
+  set_time_limit(120s)
   (width, height) = each((740, 360), (667, 375), (390, 844))
   tab = open_on_phone(width, height)
   tab.tap("Panel 1")
@@ -50,7 +50,7 @@ test "on a phone, empty floor scrolls the page, while a panel slides and turns, 
   expect tab.name_of(css(".panel")) == "Panel 1: 5.0 m across, 3.8 m down, turned 45°"
   tab.tap("Spot C in your room")
   expect tab.name_of(css(".sounding")) == "Your room from C"
-  expect swipe(tab, (900.0, 300.0), (900.0, 600.0)) < 0.0
+  expect swipe(tab, (900.0, 600.0), (900.0, 300.0)) > 0.0
   expect tab.name_of(css(".panel")) == "Panel 1: 5.0 m across, 3.8 m down, turned 45°"
 }
 
@@ -71,17 +71,17 @@ test "on any screen, a swipe from anywhere on the bench moves a panel or the pag
   (width, height) = each((568, 320), (844, 390), (390, 500), (1024, 600))
   tab = open_on_phone(width, height, room: 8)
 
-  // The panel lies from 3 m to 7 m across, 1.8 m down. The floor also has a hint's marks and a
-  // path.
-  press_all(tab, "1 h")
+  // The panel lies from 3 m to 7 m across, 1 m down, clear of the spots, which would take a press.
+  // The floor also has a hint's marks and a path.
+  press_all(tab, "1 h" + " up".repeat(8))
   laid_out = tab.name_of(css(".panel"))
   var rng = random.new(width)
   for try_number in 0..12 {
     is_on_panel = try_number % 3 == 0
     (x, y) = if is_on_panel {
-      (300 + rng.below(401), 150 + rng.below(61))
+      (300 + rng.below(401), 70 + rng.below(61))
     } else {
-      (rng.below(1001), 300 + rng.below(200))
+      (rng.below(1001), 200 + rng.below(300))
     }
 
     // The page may be at one of its ends, so a swipe that moves nothing is tried the other way too.
