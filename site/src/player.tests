@@ -89,5 +89,10 @@ pub fn set_bench(tab: BrowserTab, room: Int, places: [(Int, Int, Int)]) {
     (x, y, angle) = try places.get(index)
     some(Panel { length: panels[index].length, x, y, angle })
   })
-  tab.store(:local, "progress", `{"attempts": [[` + "{room}" + `, {"layout": ` + json.encode(layout) + `}]]}`)
+
+  tab.store(
+    :local,
+    "progress",
+    `{"attempts": [[` + "{room}" + `, {"layout": ` + json.encode(layout) + `}]]}`,
+  )
 }

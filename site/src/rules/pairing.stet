@@ -14,6 +14,11 @@ pub fn sound_alike(a: Echo, b: Echo) -> Bool {
     and (Int(a.side) - b.side).abs() <= side_tolerance
 }
 
+// How far one echo is from another, in centimeters, with each degree counted as 3.
+fn miss(a: Echo, b: Echo) -> Int {
+  (Int(a.distance) - b.distance).abs() + 3 * (Int(a.side) - b.side).abs()
+}
+
 // For each of the hidden room's first few echoes, `partners` has the position of one of the
 // player's that sounds like it, or none. No echo is the partner of two.
 spec fn is_one_to_one(hidden: [Echo], built: [Echo], partners: [Int?]) -> Bool {
@@ -38,10 +43,27 @@ pub spec fn is_largest_pairing(hidden: [Echo], built: [Echo], partners: [Int?]) 
   }
 }
 
+fn total_miss(hidden: [Echo], built: [Echo], partners: [Int?]) -> Int {
+  proved require is_pairing(hidden, built, partners)
+
+  List
+    .filled_by(hidden.size, i => if partners[i] is some(j) { miss(hidden[i], built[j]) } else { 0 })
+    .sum()
+}
+
+// Of the ways to make the most pairs, none has less miss in all.
+spec fn is_best_pairing(hidden: [Echo], built: [Echo], partners: [Int?]) -> Bool {
+  is_largest_pairing(hidden, built, partners) and every rival: List<Int?> {
+    if is_pairing(hidden, built, rival) and pair_count(rival) == pair_count(partners) {
+      total_miss(hidden, built, partners) <= total_miss(hidden, built, rival)
+    }
+  }
+}
+
 // Pairs as many echoes as can be paired. Giving each its nearest partner wouldn't do, since that
 // may take the only one that suits another.
 fn pair_up(hidden: [Echo], built: [Echo]) -> List<Int?> {
-  claim is_largest_pairing(hidden, built, result)
+  claim is_best_pairing(hidden, built, result)
 
   best_completion(hidden, built, [])
 }
@@ -93,7 +115,7 @@ pub type Comparison {
   pub readonly built: List<Echo>,
   partners: List<Int?>,
 }
-  claim is_largest_pairing(@hidden, @built, @partners)
+  claim is_best_pairing(@hidden, @built, @partners)
 
 pub fn compare(hidden: [Echo], built: [Echo]) -> Comparison {
   claim result.hidden == hidden and result.built == built
@@ -183,6 +205,19 @@ pub proof fn ticks_never_mislead(compared: Comparison) {
   } by {
     leftovers_differ(compared.hidden, compared.built, compared.partners, i, j)
   }
+}
+
+// A stray is never closer to one of the hidden room's echoes than the echo that has paired with it.
+pub proof fn the_closer_is_never_the_stray(compared: Comparison, wanted: Int, stray: Int) {
+  require 0 <= wanted < compared.hidden.size, 0 <= stray < compared.built.size
+  require not compared.built_ticks()[stray].is_paired
+  require sound_alike(compared.hidden[wanted], compared.built[stray])
+  claim compared.partners[wanted] is some(partner)
+    and miss(compared.hidden[wanted], compared.built[partner])
+      <= miss(compared.hidden[wanted], compared.built[stray])
+
+  spec swapped = compared.partners.with_item_at(wanted, some(stray))
+  prove is_pairing(compared.hidden, compared.built, swapped)
 }
 
 // Nobody is refused for building exactly the right thing.
