@@ -27,6 +27,7 @@ The **echo strip** shows each echo as a tick, and **Hint** marks where one could
 - A wall gives at most one echo to a spot. It gives one when the perpendicular from the spot lands on it, ends included, and no other wall touches that path short of it. Panels that overlap exactly where the path lands give one echo between them. Echoes don't bounce twice.
 - An echo is a distance and a side, and nothing else. Sound is slowed 40 times, which makes 233 ms for each meter to the wall. You always face up the page, and ahead and behind sound the same.
 - Two echoes can pair if they're within 30 cm and 10°. Each has at most one partner.
+- A pair's miss is its difference in centimeters, plus 3 for each degree. Of the ways to make the most pairs, the strip and the hint both take one with the least miss in all. A tie always goes the same way for the same bench.
 - A room matches if no echo of either room is left over, at any spot. Its shape doesn't matter, and nor do panels that nobody hears.
 - A match is judged when a panel is set down, and never while it's passing through. The room then stays lit until you start it over.
 - A press of an arrow, Q or E is one move, however long it's held, and works like a drag. The panel follows, and is set down, judged and saved when the last of those keys comes up. One Undo takes it all back.
@@ -58,6 +59,7 @@ The **echo strip** shows each echo as a tick, and **Hint** marks where one could
 
 ## Limits
 
+- Echoes can't always tell which panel is misplaced. A stray is just the echo that's left over by the closest pairing, so the strip or a hint can still point to a panel that stands on its wall.
 - Stacked panels of different lengths may, in rare places, give two echoes or none, since their ends are rounded to whole centimeters. Exact ends could change the grown rooms, and keeping each room's link matters more.
 - A bench that was edited by hand isn't judged until its next move. If it matches, it stays dark until then, and Hint does nothing.
 - If another tab starts the room over, the totals that help or a match brought are held back again. A pick that was past the last echo, and hasn't been stepped since, then goes back to its old number.
@@ -76,6 +78,7 @@ These rules hold for every input to the functions in site/src/rules. The proofs 
 **Comparing.**
 
 - Echoes pair one to one, within 30 cm and 10°, and as many pair as can.
+- No other way of making that many pairs has less miss in all. Where two of your echoes could pair with the same one, the closer is never the stray while the other has it. That a miss counts 3 for each degree is only tested.
 - The counts of pairs and strays agree with both rooms' ticks. A paired tick has one like it in the other room, and two unpaired ticks from different rooms never sound alike.
 - Every bench that isn't a match has a hint, which names an echo that has no partner. Which of those it names is only tested.
 - A room is accepted just when all the echoes can be paired at all three spots. An exact copy is always accepted.

@@ -60,8 +60,16 @@ spec fn is_best_pairing(hidden: [Echo], built: [Echo], partners: [Int?]) -> Bool
   }
 }
 
-// Pairs as many echoes as can be paired. Giving each its nearest partner wouldn't do, since that
-// may take the only one that suits another.
+// More pairs come before closer ones.
+fn is_as_good(hidden: [Echo], built: [Echo], partners: [Int?], rival: [Int?]) -> Bool {
+  proved require is_pairing(hidden, built, partners) and is_pairing(hidden, built, rival)
+
+  if pair_count(partners) != pair_count(rival) { return pair_count(partners) > pair_count(rival) }
+  total_miss(hidden, built, partners) <= total_miss(hidden, built, rival)
+}
+
+// Pairs as many echoes as can be paired, as closely as they can be. Giving each its nearest partner
+// wouldn't do, since that may take the only one that suits another.
 fn pair_up(hidden: [Echo], built: [Echo]) -> List<Int?> {
   claim is_best_pairing(hidden, built, result)
 
@@ -76,7 +84,7 @@ fn best_completion(hidden: [Echo], built: [Echo], chosen: [Int?]) -> List<Int?> 
   claim is_pairing(hidden, built, result)
   claim every rival: List<Int?> {
     if is_pairing(hidden, built, rival) and rival[..chosen.size] == chosen {
-      pair_count(rival) <= pair_count(result)
+      is_as_good(hidden, built, result, rival)
     }
   }
 
@@ -90,13 +98,13 @@ fn best_completion(hidden: [Echo], built: [Echo], chosen: [Int?]) -> List<Int?> 
       if is_pairing(hidden, built, rival)
           and rival[..chosen.size] == chosen
           and (rival[chosen.size] else -1) < j {
-        pair_count(rival) <= pair_count(best)
+        is_as_good(hidden, built, best, rival)
       }
     }
 
     if chosen.has(j) or not sound_alike(next, echo) { continue }
     tried = best_completion(hidden, built, chosen + [some(j)])
-    if pair_count(tried) >= pair_count(best) { best = tried }
+    if is_as_good(hidden, built, tried, best) { best = tried }
   }
 
   best

@@ -44,3 +44,14 @@ test "the ticks that pair needn't be the first ones, or in the same order" {
   expect comparison.hidden_ticks().map(tick => tick.is_paired) == [false, true, true]
   expect comparison.built_ticks().map(tick => tick.is_paired) == [true, true, false]
 }
+
+test "a miss is the centimeters between two echoes, and 3 for each degree" {
+  expect miss(at(260), at(240)) == 20 and miss(at(260), at(263, side: -10)) == 33
+  expect pair_up([at(200)], [at(200, side: 5), at(214)]) == [some(1)]
+  expect pair_up([at(200)], [at(200, side: 5), at(216)]) == [some(0)]
+}
+
+test "it's the miss in all that counts, and not the closest single pair" {
+  // The closest pair would miss by 5, and leave one that misses by 30.
+  expect pair_up([at(200), at(215)], [at(185), at(205)]) == [some(0), some(1)]
+}
