@@ -1,6 +1,9 @@
 // Where the panels' numbers are drawn on the strip, as Chromium lays them out.
+import random { Rng }
 import test_tabs { BoundingBox, BrowserTab, css, open_blank_tab }
 import ./player { FakeSpeaker, press_all, set_bench }
+import ./rules/panel { Panel }
+import ./rules/tour
 import ./speaker { Speaker }
 
 with test_tabs, Speaker = FakeSpeaker {}
@@ -34,4 +37,67 @@ test "two ticks at about the same distance each have their own number beside the
       expect not text.overlaps(own_bead) and not text.overlaps(other_bead)
     }
   }
+}
+
+// Room 8's panels, at nearly one distance from B and in nearly one direction, ahead or behind. Each
+// only just reaches the end of its path, so that it seldom blocks the next.
+fn crowd(edit rng: Rng) -> List<(Int, Int, Int)> {
+  (room, spread) = (tour.rooms[7], 1 + rng.below(5))
+  var distance = 20 + rng.below(150)
+  var side = -90 + 5 * rng.below(30)
+  var places = List<(Int, Int, Int)>()
+  for index, wall in room.panels {
+    distance += rng.below(8 * spread)
+    side += 5 * rng.below(spread + 1)
+    (ahead, shift) = (if index % 2 == 0 { 1 } else { -1 }, F64(wall.length / 2 - 8))
+    (sin, cos) = (F64(side).to_radians().sin(), F64(side).to_radians().cos())
+    x = room.spots[1].x + (F64(distance) * sin - shift * cos).to_int_clamped()
+    y = room.spots[1].y - ahead * (F64(distance) * cos + shift * sin).to_int_clamped()
+    panel = Panel.near(wall.length, x, y, ahead * side)
+    places.push((panel.x, panel.y, panel.angle))
+  }
+
+  places
+}
+
+fn boxes(tab: BrowserTab, selector: Str) -> List<BoundingBox> {
+  if tab.count(css(selector)) == 0 { [] } else { tab.bounding_boxes(css(selector)) }
+}
+
+fn is_inside(inner: BoundingBox, outer: BoundingBox) -> Bool {
+  outer.x <= inner.x
+    and inner.x + inner.width <= outer.x + outer.width
+    and outer.y <= inner.y
+    and inner.y + inner.height <= outer.y + outer.height
+}
+
+fn touches(a: BoundingBox, b: BoundingBox) -> Bool {
+  BoundingBox { x: a.x - 2.0, y: a.y - 2.0, width: a.width + 4.0, height: a.height + 4.0 }.overlaps(
+    b
+  )
+}
+
+test "however ticks crowd, each number is in the clear, and nearest its own bead or joined to it" {
+  set_time_limit(120s)
+  width = each(1280, 390)
+  tab = open_at_width(width, 8)
+  var rng = random.new(width), most = 0
+  for _ in 0..25 {
+    set_bench(tab, 8, crowd(edit rng))
+    tab.press("{1 + rng.below(6)}")
+    strip = tab.bounding_box(css("#station-b .strip"))
+    (beads, numbers) = (boxes(tab, "#station-b .tick circle"), boxes(tab, "#station-b .tick text"))
+    lines = boxes(tab, "#station-b .leader")
+    expect numbers.size == beads.size
+    for own, number in numbers {
+      expect is_inside(number, strip) and not beads.any(bead => bead.overlaps(number))
+      expect numbers.count(other => other.overlaps(number)) == 1
+      is_nearest = beads.count(bead => gap(number, bead) <= gap(number, beads[own])) == 1
+      expect is_nearest or lines.any(line => touches(line, number) and touches(line, beads[own]))
+    }
+
+    most = max(most, beads.size)
+  }
+
+  expect most >= 5
 }
