@@ -55,12 +55,14 @@ The **echo strip** shows each echo as a tick, and **Hint** marks where one could
 - Repeat keeps to Together as it keeps to one room: until you click another way, or take a hint, after which it plays both in turn.
 - If the chosen panel stands on the floor and gives no echo where you stand, the bench gives the first reason that applies: a panel runs through the spot, the chosen one doesn't face it, or a panel is in the way. It names the lowest-numbered panel that would do. A blocked path is drawn up to the nearest panel in its way, which may be another.
 - Your ticks carry their panels' numbers, the lowest if an echo is shared. The picked tick stands out, and so does the chosen panel's on every strip, pick or no pick.
+- A number is inside the strip, and clear of your ticks and the other numbers. It's beside its own bead and well away from the rest, or else a line joins it to its bead.
 - Picks, Together and the reasons aren't help.
 
 ## Limits
 
 - Echoes can't always tell which panel is misplaced. A stray is just the echo that's left over by the closest pairing, so the strip or a hint can still point to a panel that stands on its wall.
 - Stacked panels of different lengths may, in rare places, give two echoes or none, since their ends are rounded to whole centimeters. Exact ends could change the grown rooms, and keeping each room's link matters more.
+- Where several ticks are heaped together, a number's line may pass over another bead or number on its way.
 - A bench that was edited by hand isn't judged until its next move. If it matches, it stays dark until then, and Hint does nothing.
 - If another tab starts the room over, the totals that help or a match brought are held back again. A pick that was past the last echo, and hasn't been stepped since, then goes back to its old number.
 - A crash, or two tabs saving at one instant, can lose the latest moves.
@@ -89,7 +91,8 @@ These rules hold for every input to the functions in site/src/rules. The proofs 
 - Whatever is picked or chosen, each echo that a click gives is one of the whole click's, with the same distance and side. With All echoes, it gives them all.
 - With an echo picked, the dark room gives just that one, counted from the nearest, or none past its last. Your room gives the chosen panel's echo if its path is clear, even if panels share it, and otherwise none.
 - A total is the number of the dark room's echoes at that spot, and the pick beside it is never larger. Each echo's number is allowed as a pick, and is never changed to another. That Earlier, Later and the keys reach every echo, and stop at the last pick, is only tested.
-- A panel has a reason to be silent just when no click can get to it and straight back. The reason is true, is the first that applies, and blames the lowest-numbered panel that would do. Where a blocked path ends is only tested, as are the panel numbers on the ticks.
+- A panel has a reason to be silent just when no click can get to it and straight back. The reason is true, is the first that applies, and blames the lowest-numbered panel that would do. Where a blocked path ends is only tested, as is which panel's number a tick carries.
+- The places that are chosen for a strip's numbers are on the strip, and apart from your beads and each other. Each is nearer its own bead than any other, or is marked for a line. That a free place is always found, and that a digit fits the room that's left for it, are only tested.
 
 **Progress and help.** Help is *noted* when the page records that the dark room's ticks or a hint have been on show. That it does so at the right time is only tested.
 
@@ -123,13 +126,13 @@ These rules hold for every input to the functions in site/src/rules. The proofs 
 - That a held key is one move, and that a panel passing through a match lights nothing. Random keys are held, overlapped and called off against a model. Random moves check that each change to the bench is answered once.
 - That without the strip, a count shows just when it's been listened for. Random games, some with picks and Together, check each count against what was played, each sound against the pick and the bench, and each total against the counts that have shown.
 - That nothing else on the page gives a dark room away. test/twins.py plays two rooms that differ only in their hidden walls, by the keys, with every pick at a spot that has had no count, and compares their whole markup after every change.
-- All else that the page draws and does: the ticks, counts, picks and their totals, paths, reasons, hints and overlay, which panel a press takes, dragging by mouse and finger, fitting and scrolling on phones, interrupted drags, the keys, Repeat, undo, saving, salvaging what's damaged, and two tabs at once.
+- All else that the page draws and does: the ticks and their numbers, counts, picks and their totals, paths, reasons, hints and overlay, which panel a press takes, dragging by mouse and finger, fitting and scrolling on phones, interrupted drags, the keys, Repeat, undo, saving, salvaging what's damaged, and two tabs at once.
 
 The hidden walls aren't drawn until a match, but they're in the page's code for anyone who looks.
 
 ## The code
 
-site/src/rules has no vars or views. Read it in the order places, geometry, echoes, pairing, room, attempt, progress, aids, closely and silence. The longer proofs are in its folder proofs. Above the rules, game, hands and listening hold the page's state, speaker is the one file that touches Web Audio, and most of the rest are views, each beside its styles and tests. Changing how rooms are grown changes the room behind each link, so a test pins them all.
+site/src/rules has no vars or views. Read it in the order places, geometry, echoes, pairing, room, attempt, progress, aids, closely, silence and labels. The longer proofs are in its folder proofs. Above the rules, game, hands and listening hold the page's state, speaker is the one file that touches Web Audio, and most of the rest are views, each beside its styles and tests. Changing how rooms are grown changes the room behind each link, so a test pins them all.
 
 The page uses Stet's look, icons, dialog, tooltips, shortcuts and extra/undo. It leaves these parts:
 

@@ -9,7 +9,19 @@
 .tick.hidden { --tint: var(--hidden); stroke-width: 4; animation: arrive 0.15s both }
 .tick rect { fill: var(--tint); fill-opacity: 0.25; stroke-width: 2 }
 .tick.paired { --tint: var(--paired) }
-.tick text { fill: var(--tint); stroke: none; font-size: 28px; text-anchor: middle; dominant-baseline: central }
+.tick .leader { stroke-width: 3 }
+
+/* A number's dark outline keeps it readable over a dark room's tick. */
+.tick text {
+  fill: var(--tint);
+  stroke: var(--surface);
+  stroke-width: 6;
+  stroke-linejoin: round;
+  paint-order: stroke;
+  font-size: 28px;
+  text-anchor: middle;
+  dominant-baseline: central;
+}
 
 .tick.hidden, .margin { cursor: pointer }
 .tick.yours, .sweep { pointer-events: none }

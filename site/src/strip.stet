@@ -7,6 +7,7 @@ import ./listening
 import ./rules/aids
 import ./rules/closely { Pick }
 import ./rules/echoes { Echo }
+import ./rules/labels { Label, Place, labels_for }
 import ./rules/pairing { Tick, distance_tolerance, side_tolerance }
 import ./rules/room { Spot }
 import ./rules/synth
@@ -16,6 +17,10 @@ pub const longest = 830
 
 const tick_reach = 17
 
+// A line to a number stops at the edge of an oval, which reaches this far from the number's middle.
+const digit_half_width = 9.0
+const digit_half_height = 13.0
+
 // How far from a dark room's tick a press still picks it.
 const press_reach = 55
 
@@ -23,6 +28,7 @@ pub view Strip(spot: Spot) {
   live ticks =
     aids.ticks_on_show(game.current, listening.comparison_at(spot), listening.has_heard(spot))
   live givers = closely.givers(hands.layout, game.hidden.place_of(spot))
+  live labels = labels_for(@ticks.built.map(it => Place { x: it.echo.distance, y: it.echo.side }))
 
   <svg
     class="strip"
@@ -36,8 +42,12 @@ pub view Strip(spot: Spot) {
       <HiddenTick spot={spot} pick={index + 1} echo={tick.echo} is_paired={tick.is_paired}/>
     }
     for index, tick in @ticks.built key index {
-      crowd = @ticks.built[..index].count(other => pairing.sound_alike(other.echo, tick.echo))
-      <BuiltTick echo={tick.echo} is_paired={tick.is_paired} panels={@givers[index]} crowd={crowd}/>
+      <BuiltTick
+        echo={tick.echo}
+        is_paired={tick.is_paired}
+        panels={@givers[index]}
+        label={@labels[index]}
+      />
     }
     if listening.sounding is some(click) and click.spot == spot {
       <svg key={click.id} y="-108" width={click.reach} height="216">
@@ -98,9 +108,10 @@ view HiddenTick(spot: Spot, pick: Pick, echo: Echo, is_paired: Bool) {
   </g>
 }
 
-// `crowd` is how many earlier ticks lie close by, whose numbers this one's has to keep clear of.
-view BuiltTick(echo: Echo, is_paired: Bool, panels: [Int], crowd: Int) {
+view BuiltTick(echo: Echo, is_paired: Bool, panels: [Int], label: Label) {
   live number = panels[0] + 1
+  live x = label.at.x - echo.distance
+  live y = label.at.y - echo.side
 
   <g
     class="tick yours"
@@ -112,10 +123,12 @@ view BuiltTick(echo: Echo, is_paired: Bool, panels: [Int], crowd: Int) {
     transform="translate({echo.distance} {echo.side})"
   >
     <line y1={-tick_reach} y2={tick_reach}/>
+    if label.has_line {
+      share = 1.0 - 1.0 / (F64(@x) / digit_half_width).hypot(F64(@y) / digit_half_height)
+      <line class="leader" x2={F64(@x) * share} y2={F64(@y) * share}/>
+    }
     <circle r="8"/>
-    <text x={24 * crowd} y={if echo.side < -45 { 38 } else { -38 }}>
-      "{@number}"
-    </text>
+    <text x={@x} y={@y}>"{@number}"</text>
   </g>
 }
 
