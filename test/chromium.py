@@ -49,8 +49,8 @@ class Chromium:
             sys.exit(f"{method}: {reply['error']}")
         return reply["result"]
 
-    def run(self, address, set_up, steps):
-        """Opens a tab that has run `set_up`, and gives what `steps` returns, or else an error."""
+    def open(self, address, set_up=""):
+        """Opens a tab in front of the others, which runs `set_up` before its page."""
         target = self.call({}, "Target.createTarget", url="about:blank")
         tab = self.call({}, "Target.attachToTarget", flatten=True, **target)
         self.call(tab, "Page.enable")
@@ -59,15 +59,28 @@ class Chromium:
         self.call(tab, "Page.navigate", url=address)
         while not any(event["method"] == "Page.loadEventFired" for event in self.events):
             self.events.append(self.receive())
+        return tab
 
+    def evaluate(self, tab, steps):
+        """Gives what `steps` returns, or else an error."""
         script = f"(async () => {{ {steps} }})()"
         answer = self.call(
             tab, "Runtime.evaluate", expression=script, awaitPromise=True, returnByValue=True
         )
-        self.call({}, "Target.closeTarget", **target)
         if "exceptionDetails" in answer:
             return answer["exceptionDetails"]["text"]
-        return answer["result"]["value"]
+        return answer["result"].get("value")
+
+    def close_tab(self, tab):
+        target = self.call(tab, "Target.getTargetInfo")["targetInfo"]["targetId"]
+        self.call({}, "Target.closeTarget", targetId=target)
+
+    def run(self, address, set_up, steps):
+        """Takes `steps` in a tab of their own."""
+        tab = self.open(address, set_up)
+        answer = self.evaluate(tab, steps)
+        self.close_tab(tab)
+        return answer
 
     def close(self):
         os.killpg(self.process.pid, signal.SIGKILL)
@@ -80,8 +93,8 @@ class QuietFiles(http.server.SimpleHTTPRequestHandler):
 
 
 @contextlib.contextmanager
-def open_site():
-    """Serves the built page, and gives a function that runs steps in one of its rooms."""
+def open_browser():
+    """Serves the built page, and gives a browser and the page's address."""
     signal.signal(signal.SIGALRM, lambda *_: sys.exit("Chromium took over two minutes"))
     signal.alarm(120)
     files = functools.partial(QuietFiles, directory=os.environ["SITE"])
@@ -92,6 +105,13 @@ def open_site():
     with tempfile.TemporaryDirectory(ignore_cleanup_errors=True) as profile:
         browser = Chromium(profile)
         try:
-            yield lambda room, set_up, steps: browser.run(f"{address}/?room={room}", set_up, steps)
+            yield browser, address
         finally:
             browser.close()
+
+
+@contextlib.contextmanager
+def open_site():
+    """Gives a function that runs steps in one of the built page's rooms."""
+    with open_browser() as (browser, address):
+        yield lambda room, set_up, steps: browser.run(f"{address}/?room={room}", set_up, steps)

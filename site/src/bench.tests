@@ -80,6 +80,20 @@ test "a drag that's interrupted leaves the panel where it was" {
   expect board(tab) == laid_out
 }
 
+test "leaving the window calls a drag off, even if the button is still down on coming back" {
+  tab = with_panel_out()
+  tab.point_at(bench, 400.0, 180.0)
+  tab.pointer_down()
+  tab.point_at(bench, 400.0, 600.0)
+  expect board(tab) == "250,600 750,600"
+  tab.hide()
+  tab.show()
+  expect board(tab) == laid_out
+  tab.point_at(bench, 400.0, 500.0)
+  tab.pointer_up()
+  expect board(tab) == laid_out
+}
+
 test "a second finger doesn't take a panel from the first" {
   tab = with_panel_out()
   tab.finger_down(bench, 400.0, 180.0)

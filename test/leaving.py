@@ -1,0 +1,150 @@
+#!/usr/bin/env python3
+"""Leaves the built page for another tab and comes back, with the browser's own mouse and keys.
+
+A page test's tab never misses a release, and isn't given its focus back, as a real one is.
+"""
+import sys
+
+from chromium import open_browser
+
+HELPERS = """
+localStorage.clear()
+window.sounds = 0
+AudioBufferSourceNode.prototype.start = () => { sounds++ }
+AudioBufferSourceNode.prototype.stop = () => {}
+window.pause = ms => new Promise(done => setTimeout(done, ms))
+window.until = async condition => { while (!condition()) await pause(10) }
+window.all = selector => [...document.querySelectorAll(selector)]
+"""
+
+LEFT_BUTTON, RIGHT_BUTTON = 1, 2
+
+
+class Player:
+    """Plays a room from an empty bench. Places are in the floor's centimeters."""
+
+    def __init__(self, browser, address, room):
+        self.browser = browser
+        self.other_tab = browser.open(f"{address}/icon.svg")
+        self.tab = browser.open(f"{address}/?room={room}", HELPERS)
+        self.send("Emulation.setDeviceMetricsOverride", width=1280, height=800, deviceScaleFactor=1, mobile=False)
+        self.ask('await until(() => all("#bench").length && innerWidth == 1280)')
+        self.pointer = {"x": 0, "y": 0}
+        self.buttons = 0
+
+    def send(self, method, **params):
+        self.browser.call(self.tab, method, **params)
+
+    def ask(self, expression):
+        return self.browser.evaluate(self.tab, f"return {expression}")
+
+    def press(self, *keys, modifiers=0):
+        for key in keys:
+            code = {"Tab": 9, "Backspace": 8}.get(key) or ord(key.upper())
+            for kind in ("rawKeyDown", "keyUp"):
+                self.send(
+                    "Input.dispatchKeyEvent",
+                    type=kind, key=key, code=key, windowsVirtualKeyCode=code, modifiers=modifiers,
+                )
+
+    def mouse(self, kind, button):
+        self.send(
+            "Input.dispatchMouseEvent",
+            type=kind, button=button, buttons=self.buttons, clickCount=int(kind != "mouseMoved"), **self.pointer,
+        )
+
+    def move(self, pointer):
+        self.pointer = pointer
+        self.mouse("mouseMoved", {0: "none", RIGHT_BUTTON: "right"}.get(self.buttons, "left"))
+
+    def move_to(self, x, y):
+        self.move(self.ask(f'(({{ x, y }}) => ({{ x, y }}))(new DOMPoint({x}, {y}).matrixTransform(all("#bench")[0].getScreenCTM()))'))
+
+    def hover(self, label):
+        box = self.ask(f"""all('[aria-label="{label}"]')[0].getBoundingClientRect().toJSON()""")
+        self.move({"x": box["x"] + box["width"] / 2, "y": box["y"] + box["height"] / 2})
+
+    def button_down(self):
+        self.buttons = LEFT_BUTTON
+        self.mouse("mousePressed", "left")
+
+    def button_up(self):
+        self.buttons &= ~LEFT_BUTTON
+        self.mouse("mouseReleased", "left")
+
+    def drag(self, start, end):
+        self.move_to(*start)
+        self.button_down()
+        self.move_to(*end)
+        self.button_up()
+
+    def click(self, label):
+        self.hover(label)
+        self.button_down()
+        self.button_up()
+
+    def miss_release(self):
+        self.buttons = 0
+
+    def leave_and_come_back(self):
+        self.browser.call(self.other_tab, "Page.bringToFront")
+        self.ask("await until(() => !document.hasFocus())")
+        self.send("Page.bringToFront")
+        self.ask("await until(() => document.hasFocus())")
+
+    def panels(self, selector=".panel"):
+        return self.ask(f'await pause(20), all("{selector}").map(it => it.ariaLabel)')
+
+    def record(self):
+        """What's saved, and how many sounds there have been once a move has had time to click."""
+        return self.ask('await pause(250), [localStorage.getItem("progress"), sounds]')
+
+
+def expect(found, wanted, when):
+    if found != wanted:
+        sys.exit(f"failed: {when}\n  expected {wanted}\n  found    {found}")
+
+
+def upright(angle=90):
+    return [f"Panel 1: 5.0 m across, 2.5 m down, turned {angle}°"]
+
+
+def a_drag_that_ends_in_another_tab_is_called_off(player):
+    player.press("1", *"e" * 18)
+    before = player.record()
+    player.move_to(500, 150)
+    player.button_down()
+    player.move_to(530, 150)
+    expect(player.panels() != upright(), True, "the panel follows the drag")
+    player.leave_and_come_back()
+    player.miss_release()
+    expect(player.panels(), upright(), "on coming back")
+    for x in range(530, 470, -10):
+        player.move_to(x, 150)
+        expect(player.panels(), upright(), "as the mouse passes over")
+
+    expect(player.record(), before, "nothing is saved or heard")
+    player.click("Undo")
+    expect(player.panels(), upright(85), "after Undo")
+    player.click("Redo")
+    expect(player.panels(), upright(), "after Redo")
+    player.drag((500, 150), (760, 150))
+    expect(len(player.panels(".lit")), 1, "a new drag lights the room")
+
+
+CASES = [
+    (1, a_drag_that_ends_in_another_tab_is_called_off),
+]
+
+
+def main():
+    with open_browser() as (browser, address):
+        for room, case in CASES:
+            print(case.__name__.replace("_", " "), flush=True)
+            player = Player(browser, address, room)
+            case(player)
+            browser.close_tab(player.tab)
+            browser.close_tab(player.other_tab)
+
+
+main()
