@@ -3,6 +3,7 @@
 
 A page test's tab never misses a release, and isn't given its focus back, as a real one is.
 """
+import itertools
 import sys
 
 from chromium import open_browser
@@ -86,6 +87,19 @@ class Player:
     def miss_release(self):
         self.buttons = 0
 
+    def swap_buttons(self):
+        """Lets go while another button is down, which the browser reports only as a move."""
+        self.buttons |= RIGHT_BUTTON
+        self.mouse("mousePressed", "right")
+        self.button_up()
+
+    def let_go(self):
+        if self.buttons & LEFT_BUTTON:
+            self.button_up()
+        if self.buttons & RIGHT_BUTTON:
+            self.buttons = 0
+            self.mouse("mouseReleased", "right")
+
     def leave_and_come_back(self):
         self.browser.call(self.other_tab, "Page.bringToFront")
         self.ask("await until(() => !document.hasFocus())")
@@ -132,8 +146,59 @@ def a_drag_that_ends_in_another_tab_is_called_off(player):
     expect(len(player.panels(".lit")), 1, "a new drag lights the room")
 
 
+# Each starts on the floor or in the rack, and is taken to a place. Panel 1 lies from 2.5 m to 7.5 m
+# across, 1.8 m down, and panel 2 is in the rack.
+DRAGS = [
+    ((400, 180), (420, 500)),
+    ((750, 180), (700, 450)),
+    ((400, 180), (400, 800)),
+    ("Panel 1", (500, 600)),
+    ("Panel 2", (500, 600)),
+    ("Panel 2", (100, 730)),
+]
+
+ENDINGS = [
+    (Player.leave_and_come_back, Player.miss_release),
+    (Player.leave_and_come_back,),
+    (Player.miss_release,),
+    (Player.swap_buttons,),
+]
+
+
+def however_a_drag_is_cut_short_it_changes_nothing(player):
+    player.press("1")
+    standing, before = player.panels(), player.record()
+    for (start, end), ending, goes_away in itertools.product(DRAGS, ENDINGS, (False, True)):
+        story = f"from {start} to {end}, and then {' and '.join(step.__name__ for step in ending)}"
+        if isinstance(start, str):
+            player.hover(start)
+        else:
+            player.move_to(*start)
+        player.button_down()
+        player.move_to(*end)
+        for step in ending:
+            step(player)
+
+        # The mouse's next move is in the window's very corner, or right by the panel.
+        if goes_away:
+            player.move({"x": 1, "y": 1})
+            expect(player.panels(), standing, f"{story}, in the corner")
+        for place in [(end[0] + 10, end[1]), (450, 180), (450, 300)]:
+            player.move_to(*place)
+            expect(player.panels(), standing, f"{story}, at {place}")
+
+        player.let_go()
+        player.drag((100, 600), (450, 180))
+        expect(player.panels(), standing, f"{story}, and a press on empty floor")
+
+    expect(player.record(), before, "nothing is saved or heard")
+    player.click("Undo")
+    expect(player.panels(), [], "Undo takes back the move before them all")
+
+
 CASES = [
     (1, a_drag_that_ends_in_another_tab_is_called_off),
+    (2, however_a_drag_is_cut_short_it_changes_nothing),
 ]
 
 
