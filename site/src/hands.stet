@@ -1,4 +1,5 @@
 // Which panel the player has chosen or is holding, and what they can do with it.
+import browser
 import page
 import ./floor
 import ./game
@@ -6,6 +7,9 @@ import ./listening
 import ./rules/attempt { Layout }
 import ./rules/grip { Grip, Handle }
 import ./rules/panel { Panel }
+
+// The left button's bit among those that are down, which a finger or a pen also sets.
+const main_button = 1
 
 pub var chosen: Int? = none
 
@@ -129,6 +133,26 @@ pub fn interrupt(event: PointerEvent) {
   if event.id == @holding_pointer and @held is :by_pointer(_) { drop_grip() }
 }
 
+// A release can go unreported, and the pointer may be anywhere in the window when it next moves.
+task drop_drag_if_button_is_up {
+  run while @held is :by_pointer(_)
+
+  window.on_pointermove(
+    move => if move.pointer_id == @holding_pointer and move.buttons & main_button == 0 {
+      drop_drag()
+    },
+    capture: true,
+  )
+}
+
+// Nor may the press go on to be a click on the rack.
+fn drop_drag() {
+  if @held is :by_pointer(_) {
+    drop_grip()
+    @was_dragged = true
+  }
+}
+
 // Takes a step for a key that's gone down or is repeating. One whose move was called off does
 // nothing until it's pressed afresh.
 pub fn nudge(key: KeyEvent, step: fn(Panel) -> Panel) {
@@ -153,11 +177,12 @@ pub fn lift_key(key: KeyEvent) {
   }
 }
 
-// A key that comes up in another window is never reported.
-task drop_keys_on_leaving {
+// A key or a button that comes up in another window is never reported.
+task drop_hold_on_leaving {
   loop {
     await Window.wait_for(["blur"])
     drop_keys()
+    drop_drag()
   }
 }
 
