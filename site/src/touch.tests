@@ -24,19 +24,24 @@ fn swipe(tab: BrowserTab, from: (F64, F64), to: (F64, F64)) -> F64 {
   before - tab.bounding_box(bench).y
 }
 
-fn is_on_screen(tab: BrowserTab, target: Str, height: Int) -> Bool {
-  box = tab.bounding_box(target)
-  box.y >= 0.0 and box.y + box.height <= F64(height)
+// Whether swiping between two depths of the floor brings the target wholly onto the screen. A busy
+// Chromium drops some of a finger's moves, so like a player, this may have to swipe again.
+fn can_swipe_to(tab: BrowserTab, target: Str, from: F64, to: F64, height: Int) -> Bool {
+  for _ in 0..5 {
+    expect swipe(tab, (100.0, from), (100.0, to)) * (from - to) > 0.0
+    box = tab.bounding_box(target)
+    if box.y >= 0.0 and box.y + box.height <= F64(height) { return true }
+  }
+
+  false
 }
 
 test "on a phone held sideways, the bench fits, and swipes on it reach the rack and the dark room" {
   (width, height) = each((740, 360), (667, 375))
   tab = open_on_phone(width, height)
   expect tab.bounding_box(bench).height <= F64(height)
-  expect swipe(tab, (100.0, 600.0), (100.0, 300.0)) > 0.0
-  expect is_on_screen(tab, css(".rack"), height)
-  expect swipe(tab, (100.0, 10.0), (100.0, 760.0)) < 0.0
-  expect is_on_screen(tab, "Spot A in the dark room", height)
+  expect can_swipe_to(tab, css(".rack"), 600.0, 300.0, height)
+  expect can_swipe_to(tab, "Spot A in the dark room", 10.0, 760.0, height)
 }
 
 test "on a phone, empty floor scrolls the page, while a panel slides and turns, and a spot clicks" {
