@@ -19,6 +19,7 @@ window.all = selector => [...document.querySelectorAll(selector)]
 """
 
 LEFT_BUTTON, RIGHT_BUTTON = 1, 2
+SHIFT = 8
 
 
 class Player:
@@ -83,6 +84,16 @@ class Player:
         self.hover(label)
         self.button_down()
         self.button_up()
+
+    def tab_on(self):
+        self.press("Tab")
+
+    def tab_back(self):
+        self.press("Tab", modifiers=SHIFT)
+
+    def tab_to_a_panel(self):
+        while not self.panels(".panel:focus"):
+            self.tab_on()
 
     def miss_release(self):
         self.buttons = 0
@@ -196,9 +207,32 @@ def however_a_drag_is_cut_short_it_changes_nothing(player):
     expect(player.panels(), [], "Undo takes back the move before them all")
 
 
+def coming_back_keeps_the_chosen_panel(player):
+    first = ["Panel 1: 5.0 m across, 1.8 m down, turned 0°"]
+    player.press("1")
+    player.tab_to_a_panel()
+    for is_dragged in (False, True):
+        player.press("2")
+        if is_dragged:
+            player.press("1")
+            player.drag((600, 150), (600, 60))
+        second = player.panels()[1:]
+        expect(player.panels(".panel:focus"), first, "panel 1 has the focus")
+        player.leave_and_come_back()
+        expect(player.panels(".panel.chosen"), second, "on coming back")
+        player.press("Backspace")
+        expect(player.panels(), first, "after Backspace")
+
+    player.press("2")
+    player.tab_back()
+    player.tab_on()
+    expect(player.panels(".panel.chosen"), first, "after tabbing away and back")
+
+
 CASES = [
     (1, a_drag_that_ends_in_another_tab_is_called_off),
     (2, however_a_drag_is_cut_short_it_changes_nothing),
+    (2, coming_back_keeps_the_chosen_panel),
 ]
 
 
