@@ -4,6 +4,7 @@
 A page test's tab never misses a release, and isn't given its focus back, as a real one is.
 """
 import itertools
+import random
 import sys
 
 from chromium import open_browser
@@ -111,9 +112,9 @@ class Player:
             self.buttons = 0
             self.mouse("mouseReleased", "right")
 
-    def leave_and_come_back(self):
+    def leave_and_come_back(self, meanwhile="null"):
         self.browser.call(self.other_tab, "Page.bringToFront")
-        self.ask("await until(() => !document.hasFocus())")
+        self.ask(f"await until(() => !document.hasFocus()), {meanwhile}")
         self.send("Page.bringToFront")
         self.ask("await until(() => document.hasFocus())")
 
@@ -229,10 +230,48 @@ def coming_back_keeps_the_chosen_panel(player):
     expect(player.panels(".panel.chosen"), first, "after tabbing away and back")
 
 
+def wherever_the_focus_is_only_the_player_chooses(player):
+    def number(selector):
+        return [label[len("Panel ")] for label in player.panels(selector)]
+
+    rng = random.Random(5)
+    player.press("1", "2", "3")
+    player.tab_to_a_panel()
+    chosen, story, risky_returns = ["1"], [], 0
+    for _ in range(100):
+        step = rng.choice(["key", "press", "tab", "tab", "leave", "leave", "address bar", "floor"])
+        story.append(step)
+        if step == "key":
+            chosen = [rng.choice("123")]
+            player.press(*chosen)
+        elif step == "press":
+            chosen = [rng.choice("123")]
+            place = (620, 210 - 30 * int(chosen[0]))
+            player.drag(place, place)
+        elif step == "tab":
+            # The focus is kept from wandering far from the panels.
+            is_past = player.ask('document.activeElement.matches(".panel:last-child, .yours .spot")')
+            is_short = not is_past and not number(".panel:focus")
+            (player.tab_back if is_past or (not is_short and rng.random() < 0.5) else player.tab_on)()
+            chosen = number(".panel:focus") or chosen
+        elif step == "leave":
+            risky_returns += number(".panel:focus") not in ([], chosen)
+            player.leave_and_come_back()
+        elif step == "address bar":
+            # Tabbing in from there takes the focus off its element while the page can't hear.
+            player.leave_and_come_back(meanwhile="document.activeElement.blur()")
+        else:
+            player.drag((900, 650), (900, 650))
+        expect(number(".panel.chosen"), chosen, f"after {', '.join(story)}")
+
+    expect(risky_returns >= 3, True, "the game sometimes left the focus on another panel")
+
+
 CASES = [
     (1, a_drag_that_ends_in_another_tab_is_called_off),
     (2, however_a_drag_is_cut_short_it_changes_nothing),
     (2, coming_back_keeps_the_chosen_panel),
+    (8, wherever_the_focus_is_only_the_player_chooses),
 ]
 
 
