@@ -33,6 +33,7 @@ The **echo strip** shows each echo as a tick, and **Hint** marks where one could
 - A press of an arrow, Q or E is one move, however long it's held, and works like a drag. The panel follows, and is set down, judged and saved when the last of those keys comes up. One Undo takes it all back.
 - Escape, leaving the window or making another move calls a held key off, and the panel goes back. So does letting go of ⌘, since a Mac hides the keys that came up under it. A key that's still down then does nothing until it's pressed afresh.
 - Leaving the window calls a drag off too, and so does finding that its button is already up. The panel goes back, with no click and nothing to undo.
+- Tabbing onto a panel chooses it. Leaving the page and coming back never chooses another.
 - The whole bench always fits on the screen. A finger that starts on a panel, or just beside it, moves the panel and not the page. One that starts anywhere else on the bench scrolls the page.
 - A move answers with a click in your room, unless Repeat is on, or with a chime if it lights the room. So do Undo and Redo, whenever they change the bench.
 - With the strip off, a spot's pairs are counted only once you've heard both rooms from it as they stand.
@@ -127,7 +128,7 @@ These rules hold for every input to the functions in site/src/rules. The proofs 
 - That a held key is one move, and that a panel passing through a match lights nothing. Random keys are held, overlapped and called off against a model. Random moves check that each change to the bench is answered once.
 - That without the strip, a count shows just when it's been listened for. Random games, some with picks and Together, check each count against what was played, each sound against the pick and the bench, and each total against the counts that have shown.
 - That nothing else on the page gives a dark room away. test/twins.py plays two rooms that differ only in their hidden walls, by the keys, with every pick at a spot that has had no count, and compares their whole markup after every change.
-- That a panel never follows a mouse whose button is up. test/leaving.py changes tabs and loses releases in Chromium, through DevTools and not from a real desktop.
+- That a panel never follows a mouse whose button is up, and that coming back to the page keeps the chosen panel. test/leaving.py changes tabs and loses releases in Chromium, through DevTools and not from a real desktop.
 - All else that the page draws and does: the ticks and their numbers, counts, picks and their totals, paths, reasons, hints and overlay, which panel a press takes, dragging by mouse and finger, fitting and scrolling on phones, interrupted drags, the keys, Repeat, undo, saving, salvaging what's damaged, and two tabs at once.
 
 The hidden walls aren't drawn until a match, but they're in the page's code for anyone who looks.

@@ -122,7 +122,8 @@ view LoosePanel(index: Int, shown: Panel, is_leaving: Bool) {
     tabindex="0"
     role="group"
     aria-label="Panel {index + 1}: {meters(shown.x)} across, {meters(shown.y)} down, turned {shown.angle}°"
-    on.focus={hands.choose(index)}
+    on.focus={hands.gain_focus(index)}
+    on.blur={hands.lose_focus()}
   >
     <g class="body">
       <WallLine class="board" wall={@wall}/>

@@ -23,6 +23,7 @@ type Hold = nothing | by_pointer(Grip) | by_keys(Nudge)
 var held = Hold.nothing
 var holding_pointer = 0
 var was_dragged = false
+var is_focus_returning = false
 
 pub live dragged = if @held is :by_pointer(held) and held.has_moved { some(held) } else { none }
 pub live is_mid_move = @dragged is not none or @held is :by_keys(_)
@@ -49,7 +50,20 @@ fn laid_out(index: Int) -> Panel {
     else Panel.near(game.hidden.panels[index].length, 500, 180 - 30 * index, 0)
 }
 
-pub fn choose(index: Int) { @chosen = index }
+fn choose(index: Int) { @chosen = index }
+
+// Just after the window comes back, the browser gives the focus again to whatever had it. That
+// isn't the player's choice, as tabbing onto a panel is.
+task notice_focus_returning {
+  window.on_focus(_ => @is_focus_returning = document.active_element?.matches(".panel") else false)
+}
+
+pub fn gain_focus(index: Int) {
+  if not @is_focus_returning { choose(index) }
+  @is_focus_returning = false
+}
+
+pub fn lose_focus() { @is_focus_returning = false }
 
 pub fn take_out(index: Int) {
   drop_grip()

@@ -26,6 +26,17 @@ test "the keys move the chosen panel and no other" {
   expect tab.texts(css(".panel")) == ["2"]
 }
 
+test "after leaving the window, tabbing onto a panel still chooses it"
+    with Speaker = FakeSpeaker {} {
+  tab = open_tab("/?room=2")
+  press_all(tab, "2 1")
+  tab.focus(css(".panel.chosen"))
+  tab.hide()
+  tab.show()
+  tab.press("tab")
+  expect tab.texts(css(".panel.chosen")) == ["2"]
+}
+
 test "an arrow that's held keeps sliding" {
   tab = open_tab("/")
   tab.press("1")
