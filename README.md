@@ -10,10 +10,6 @@ It's written in Stet, whose pages are experimental. It has been tried only in Ch
     stet prove          # proves its claims
     stet release        # writes the site to site/dist
 
-## An open question
-
-**Should a pick give its total before the player has listened for it or had help?** The ticket for "Echo 3 of 4" asks for it everywhere. But without help, nothing drawn may give away a dark room's echoes, and the total would, as would a Later that stopped at the last. The ticket doesn't lift that rule, so it's kept: until then, a pick reads "Echo 3" and can still be empty. That includes a strip that's on but has shown no ticks yet, since the match could still be by ear. To show the total always, make it an exception to that rule, and drop the condition in `aids.pick_on_show`.
-
 ## How to play
 
 Wear headphones, and click a spot in the dark room. A later echo is a farther wall, and the ear that hears it says which side. Take a panel from the rack, drag it to slide it, and drag an end to turn it. **Both** plays the two rooms in turn, and **Repeat** keeps them going while you work, or just one of them if you click in it.
@@ -48,7 +44,7 @@ The **echo strip** shows each echo as a tick, and **Hint** marks where one could
 - An echo that's heard alone or in Together is one that the whole click gives, with the same delay and side. A room still matches only on all of its echoes, from all three spots.
 - Each spot has a pick: All echoes, or a number, where Echo 1 is the dark room's nearest. Every echo of the dark room can be picked. Picks aren't saved. Leaving the room or starting over returns them all to All echoes, and a hint returns its own spot's.
 - A pick reads "Echo 3 of 4", and Later stops at the last. The total is the number of echoes that the dark room gives from that spot, whatever is on the bench. A total that's shown is the true one, and the number beside it is never larger.
-- The total is held back until that spot's count has been listened for, the dark room's ticks or a hint have been on show at any spot, or the room is lit. Until then, a pick reads "Echo 3", and runs up to the room's number of panels.
+- The total is held back until that spot's count has been listened for, the dark room's ticks or a hint have been on show at any spot, or the room is lit. A strip that's on but has shown no ticks doesn't bring it. Until then, a pick reads "Echo 3", and runs up to the room's number of panels.
 - A total that was listened for stays when a move takes the count away, until you leave the room, reload or start over. If a pick is past the last echo when its total appears, it becomes the last, without a click.
 - A step, or a press on a dark room's tick, moves you to that spot and clicks in the dark room. If Repeat is on, it starts again from there with the same rooms instead. Comma and period step the spot where you stand, and do nothing past either end: they make no click, and don't interrupt Repeat.
 - While an echo is picked, the dark room gives that one alone, if it has so many. Your room gives only the chosen panel's, and only its path flashes. Other panels still block it, and panels that share an echo each give it. The ring, the sweep and the beat are those of a whole click.
