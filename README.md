@@ -30,7 +30,7 @@ The **echo strip** shows each echo as a tick, and **Hint** marks where one could
 - Escape, leaving the window or making another move calls a held key off, and the panel goes back. So does letting go of ⌘, since a Mac hides the keys that came up under it. A key that's still down then does nothing until it's pressed afresh.
 - Leaving the window calls a drag off too, and so does finding that its button is already up. The panel goes back, with no click and nothing to undo.
 - Tabbing onto a panel chooses it. Leaving the page and coming back never chooses another.
-- The whole bench always fits on the screen. A finger that starts on a panel, or just beside it, moves the panel and not the page. One that starts anywhere else on the bench scrolls the page.
+- The whole bench always fits on the screen. A finger that starts on a panel, or just beside it, moves the panel and not the page. One that starts on empty floor or on a spot scrolls the page.
 - A move answers with a click in your room, unless Repeat is on, or with a chime if it lights the room. So do Undo and Redo, whenever they change the bench.
 - With the strip off, a spot's pairs are counted only once you've heard both rooms from it as they stand.
 - Without the strip or a hint, nothing drawn gives away a dark room's echoes, apart from those counts and the ring's reach. A pick's total only repeats what such a count has said. A click's ring and sweep stop 2.2 m past the farthest echo of either room, and that isn't help.
@@ -78,7 +78,7 @@ These rules hold for every input to the functions in site/src/rules. The proofs 
 **Comparing.**
 
 - Echoes pair one to one, within 30 cm and 10°, and as many pair as can.
-- No other way of making that many pairs has less miss in all. Where two of your echoes could pair with the same one, the closer is never the stray while the other has it. That a miss counts 3 for each degree is only tested.
+- No other way of making that many pairs has less miss in all. Where two of your echoes could pair with the same one, the closer is never the stray while the other has it. The claims share the code that works out a miss and adds them up, which is only tested.
 - The counts of pairs and strays agree with both rooms' ticks. A paired tick has one like it in the other room, and two unpaired ticks from different rooms never sound alike.
 - Every bench that isn't a match has a hint, which names an echo that has no partner. Which of those it names is only tested.
 - A room is accepted just when all the echoes can be paired at all three spots. An exact copy is always accepted.
@@ -90,7 +90,7 @@ These rules hold for every input to the functions in site/src/rules. The proofs 
 - With an echo picked, the dark room gives just that one, counted from the nearest, or none past its last. Your room gives the chosen panel's echo if its path is clear, even if panels share it, and otherwise none.
 - A total is the number of the dark room's echoes at that spot, and the pick beside it is never larger. Each echo's number is allowed as a pick, and is never changed to another. That Earlier, Later and the keys reach every echo, and stop at the last pick, is only tested.
 - A panel has a reason to be silent just when no click can get to it and straight back. The reason is true, is the first that applies, and blames the lowest-numbered panel that would do. Where a blocked path ends is only tested, as is which panel's number a tick carries.
-- The places that are chosen for a strip's numbers are on the strip, and apart from your beads and each other. Each is nearer its own bead than any other, or is marked for a line. That a free place is always found, and that a digit fits the room that's left for it, are only tested.
+- The places that are chosen for a strip's numbers are on the strip, and apart from your beads and each other. Each is nearer its own bead than any other, or is marked for a line. Measuring those gaps is only tested, and so are that a free place is always found and that a digit fits in it.
 
 **Progress and help.** Help is *noted* when the page records that the dark room's ticks or a hint have been on show. That it does so at the right time is only tested.
 

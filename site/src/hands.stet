@@ -159,7 +159,7 @@ task drop_drag_if_button_is_up {
   )
 }
 
-// Nor may the press go on to be a click on the rack.
+// A press on the rack that's called off doesn't go on to be a click.
 fn drop_drag() {
   if @held is :by_pointer(_) {
     drop_grip()
