@@ -1,6 +1,7 @@
 // What a finger does on the bench, on screens that can't show the whole page.
 import random
 import test_tabs { BrowserTab, css, open_blank_tab }
+import ./floor
 import ./player { FakeSpeaker, bench, press_all }
 import ./speaker { Speaker }
 
@@ -24,11 +25,18 @@ fn swipe(tab: BrowserTab, from: (F64, F64), to: (F64, F64)) -> F64 {
   before - tab.bounding_box(bench).y
 }
 
-// Whether swiping between two depths of the floor brings the target wholly onto the screen. A busy
-// Chromium drops some of a finger's moves, so like a player, this may have to swipe again.
-fn can_swipe_to(tab: BrowserTab, target: Str, from: F64, to: F64, height: Int) -> Bool {
+// Whether swiping from this depth of the floor to this height on the screen brings the target
+// wholly into view. A busy Chromium drops some of a finger's moves, so it may take more than one
+// swipe.
+fn can_swipe_to(tab: BrowserTab, target: Str, from: F64, to_pixel: Int, height: Int) -> Bool {
   for _ in 0..5 {
-    expect swipe(tab, (100.0, from), (100.0, to)) * (from - to) > 0.0
+    // Putting a finger down may scroll the bench into view, so it's measured afterward.
+    tab.finger_down(bench, 100.0, from)
+    before = tab.bounding_box(bench)
+    (_, to) = floor.place_at(0.0, (F64(to_pixel) - before.y) / before.height)
+    tab.finger_move(bench, 100.0, to)
+    tab.finger_up()
+    expect (tab.bounding_box(bench).y - before.y) * (to - from) > 0.0
     box = tab.bounding_box(target)
     if box.y >= 0.0 and box.y + box.height <= F64(height) { return true }
   }
@@ -40,8 +48,8 @@ test "on a phone held sideways, the bench fits, and swipes on it reach the rack 
   (width, height) = each((740, 360), (667, 375))
   tab = open_on_phone(width, height)
   expect tab.bounding_box(bench).height <= F64(height)
-  expect can_swipe_to(tab, css(".rack"), 600.0, 300.0, height)
-  expect can_swipe_to(tab, "Spot A in the dark room", 10.0, 760.0, height)
+  expect can_swipe_to(tab, css(".rack"), 600.0, height / 2, height)
+  expect can_swipe_to(tab, "Spot A in the dark room", 10.0, height - 5, height)
 }
 
 test "on a phone, empty floor scrolls the page, while a panel slides and turns, and a spot clicks" {
