@@ -11,6 +11,12 @@ import sys
 import tempfile
 import threading
 
+# Every tab has these, for a script's own steps to use.
+WAITS = """
+window.pause = (ms = 20) => new Promise(done => setTimeout(done, ms))
+window.until = async condition => { while (!condition()) await pause(10) }
+"""
+
 
 class Chromium:
     """Speaks the DevTools protocol, which Chromium reads from file 3 and writes to file 4."""
@@ -39,8 +45,8 @@ class Chromium:
         message, self.unread = self.unread.split(b"\0", 1)
         return json.loads(message)
 
-    def call(self, tab, method, **params):
-        request = {"id": 1, "method": method, "params": params, **tab}
+    def call(self, session, method, **params):
+        request = {"id": 1, "method": method, "params": params, **session}
         self.process.stdin.write(json.dumps(request).encode() + b"\0")
         self.process.stdin.flush()
         while "id" not in (reply := self.receive()):
@@ -49,42 +55,45 @@ class Chromium:
             sys.exit(f"{method}: {reply['error']}")
         return reply["result"]
 
-    def open(self, address, set_up=""):
-        """Opens a tab in front of the others, which runs `set_up` before its page."""
-        target = self.call({}, "Target.createTarget", url="about:blank")
-        tab = self.call({}, "Target.attachToTarget", flatten=True, **target)
-        self.call(tab, "Page.enable")
-        self.call(tab, "Page.addScriptToEvaluateOnNewDocument", source=set_up)
-        self.events.clear()
-        self.call(tab, "Page.navigate", url=address)
-        while not any(event["method"] == "Page.loadEventFired" for event in self.events):
+    def wait_for(self, method):
+        while not any(event["method"] == method for event in self.events):
             self.events.append(self.receive())
-        return tab
-
-    def evaluate(self, tab, steps):
-        """Gives what `steps` returns, or else an error."""
-        script = f"(async () => {{ {steps} }})()"
-        answer = self.call(
-            tab, "Runtime.evaluate", expression=script, awaitPromise=True, returnByValue=True
-        )
-        if "exceptionDetails" in answer:
-            return answer["exceptionDetails"]["text"]
-        return answer["result"].get("value")
-
-    def close_tab(self, tab):
-        target = self.call(tab, "Target.getTargetInfo")["targetInfo"]["targetId"]
-        self.call({}, "Target.closeTarget", targetId=target)
-
-    def run(self, address, set_up, steps):
-        """Takes `steps` in a tab of their own."""
-        tab = self.open(address, set_up)
-        answer = self.evaluate(tab, steps)
-        self.close_tab(tab)
-        return answer
 
     def close(self):
         os.killpg(self.process.pid, signal.SIGKILL)
         self.process.wait()
+
+
+class Tab:
+    """Opens in front of the others, runs `set_up` before its page, and closes after its `with`."""
+
+    def __init__(self, browser, address, set_up):
+        self.browser = browser
+        self.target = browser.call({}, "Target.createTarget", url="about:blank")
+        self.session = browser.call({}, "Target.attachToTarget", flatten=True, **self.target)
+        self.call("Page.enable")
+        for source in (WAITS, set_up):
+            self.call("Page.addScriptToEvaluateOnNewDocument", source=source)
+        browser.events.clear()
+        self.call("Page.navigate", url=address)
+        browser.wait_for("Page.loadEventFired")
+
+    def __enter__(self):
+        return self
+
+    def __exit__(self, *_):
+        self.browser.call({}, "Target.closeTarget", **self.target)
+
+    def call(self, method, **params):
+        return self.browser.call(self.session, method, **params)
+
+    def evaluate(self, steps):
+        """Gives what `steps` returns. If they throw an error, the script fails."""
+        script = f"(async () => {{ {steps} }})()"
+        answer = self.call("Runtime.evaluate", expression=script, awaitPromise=True, returnByValue=True)
+        if error := answer.get("exceptionDetails"):
+            sys.exit(f"failed: {steps}\n  {error.get('exception', {}).get('description', error['text'])}")
+        return answer["result"].get("value")
 
 
 class QuietFiles(http.server.SimpleHTTPRequestHandler):
@@ -93,8 +102,8 @@ class QuietFiles(http.server.SimpleHTTPRequestHandler):
 
 
 @contextlib.contextmanager
-def open_browser():
-    """Serves the built page, and gives a browser and the page's address."""
+def open_site():
+    """Serves the built page, and gives a function that opens one of its paths in a new Tab."""
     signal.signal(signal.SIGALRM, lambda *_: sys.exit("Chromium took over two minutes"))
     signal.alarm(120)
     files = functools.partial(QuietFiles, directory=os.environ["SITE"])
@@ -105,13 +114,6 @@ def open_browser():
     with tempfile.TemporaryDirectory(ignore_cleanup_errors=True) as profile:
         browser = Chromium(profile)
         try:
-            yield browser, address
+            yield lambda path, set_up="": Tab(browser, address + path, set_up)
         finally:
             browser.close()
-
-
-@contextlib.contextmanager
-def open_site():
-    """Gives a function that runs steps in one of the built page's rooms."""
-    with open_browser() as (browser, address):
-        yield lambda room, set_up, steps: browser.run(f"{address}/?room={room}", set_up, steps)

@@ -7,15 +7,13 @@ import itertools
 import random
 import sys
 
-from chromium import open_browser
+from chromium import open_site
 
 HELPERS = """
 localStorage.clear()
 window.sounds = 0
 AudioBufferSourceNode.prototype.start = () => { sounds++ }
 AudioBufferSourceNode.prototype.stop = () => {}
-window.pause = ms => new Promise(done => setTimeout(done, ms))
-window.until = async condition => { while (!condition()) await pause(10) }
 window.all = selector => [...document.querySelectorAll(selector)]
 """
 
@@ -26,32 +24,28 @@ SHIFT = 8
 class Player:
     """Plays a room from an empty bench. Places are in the floor's centimeters."""
 
-    def __init__(self, browser, address, room):
-        self.browser = browser
-        self.other_tab = browser.open(f"{address}/icon.svg")
-        self.tab = browser.open(f"{address}/?room={room}", HELPERS)
-        self.send("Emulation.setDeviceMetricsOverride", width=1280, height=800, deviceScaleFactor=1, mobile=False)
+    def __init__(self, tab, other_tab):
+        self.tab = tab
+        self.other_tab = other_tab
+        self.tab.call("Emulation.setDeviceMetricsOverride", width=1280, height=800, deviceScaleFactor=1, mobile=False)
         self.ask('await until(() => all("#bench").length && innerWidth == 1280)')
         self.pointer = {"x": 0, "y": 0}
         self.buttons = 0
 
-    def send(self, method, **params):
-        self.browser.call(self.tab, method, **params)
-
     def ask(self, expression):
-        return self.browser.evaluate(self.tab, f"return {expression}")
+        return self.tab.evaluate(f"return {expression}")
 
     def press(self, *keys, modifiers=0):
         for key in keys:
             code = {"Tab": 9, "Backspace": 8}.get(key) or ord(key.upper())
             for kind in ("rawKeyDown", "keyUp"):
-                self.send(
+                self.tab.call(
                     "Input.dispatchKeyEvent",
                     type=kind, key=key, code=key, windowsVirtualKeyCode=code, modifiers=modifiers,
                 )
 
     def mouse(self, kind, button):
-        self.send(
+        self.tab.call(
             "Input.dispatchMouseEvent",
             type=kind, button=button, buttons=self.buttons, clickCount=int(kind != "mouseMoved"), **self.pointer,
         )
@@ -113,13 +107,13 @@ class Player:
             self.mouse("mouseReleased", "right")
 
     def leave_and_come_back(self, meanwhile="null"):
-        self.browser.call(self.other_tab, "Page.bringToFront")
+        self.other_tab.call("Page.bringToFront")
         self.ask(f"await until(() => !document.hasFocus()), {meanwhile}")
-        self.send("Page.bringToFront")
+        self.tab.call("Page.bringToFront")
         self.ask("await until(() => document.hasFocus())")
 
     def panels(self, selector=".panel"):
-        return self.ask(f'await pause(20), all("{selector}").map(it => it.ariaLabel)')
+        return self.ask(f'await pause(), all("{selector}").map(it => it.ariaLabel)')
 
     def record(self):
         """What's saved, and how many sounds there have been once a move has had time to click."""
@@ -276,13 +270,11 @@ CASES = [
 
 
 def main():
-    with open_browser() as (browser, address):
+    with open_site() as open_tab:
         for room, case in CASES:
             print(case.__name__.replace("_", " "), flush=True)
-            player = Player(browser, address, room)
-            case(player)
-            browser.close_tab(player.tab)
-            browser.close_tab(player.other_tab)
+            with open_tab("/icon.svg") as other_tab, open_tab(f"/?room={room}", HELPERS) as tab:
+                case(Player(tab, other_tab))
 
 
 main()

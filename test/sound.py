@@ -21,9 +21,9 @@ window.AudioContext = class extends OfflineAudioContext {
   }
 
   async pass(seconds) {
-    const pause = this.suspend(this.currentTime + seconds)
+    const suspended = this.suspend(this.currentTime + seconds)
     this.run()
-    await pause
+    await suspended
   }
 
   // Each click's time in milliseconds, and the percentage of its energy in the right ear.
@@ -45,8 +45,7 @@ window.AudioContext = class extends OfflineAudioContext {
 
 window.press = async label => {
   const find = () => document.querySelector(`[aria-label="${label}"]`)
-  const pause = () => new Promise(done => setTimeout(done, 20))
-  while (!find()) await pause()
+  await until(find)
   find().click()
   await pause()
 }
@@ -103,9 +102,10 @@ CASES = [
 
 def main():
     failures = 0
-    with open_site() as run_in_room:
+    with open_site() as open_tab:
         for title, room, steps, expected in CASES:
-            heard = run_in_room(room, RECORDER, f"{steps}; return recorder.clicks()")
+            with open_tab(f"/?room={room}", RECORDER) as tab:
+                heard = tab.evaluate(f"{steps}; return recorder.clicks()")
             if heard != expected:
                 failures += 1
                 print(f"failed: {title}\n  expected {expected}\n  heard    {heard}")

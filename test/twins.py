@@ -27,13 +27,12 @@ function look() {
   return page.outerHTML
 }
 
-const pause = () => new Promise(done => setTimeout(done, 20))
 const send = (type, key, repeat) => document.querySelector("main").dispatchEvent(
   new KeyboardEvent(type, { key, code: key, repeat, bubbles: true, cancelable: true }))
 
 // Gives a function that returns each way that the page has looked since it was last called.
 window.watch = async () => {
-  while (!document.querySelector("main")) await pause()
+  await until(() => document.querySelector("main"))
   await pause()
   const seen = [look()]
   let was_sounding = false
@@ -84,12 +83,11 @@ def main():
     steps = UNHELPED + [HELPED]
     script = "const take = await watch(), looks = []; "
     script += "".join(f"{step}; looks.push(take().join('')); " for _, step in steps)
-    with open_site() as run_in_room:
-        games = [run_in_room(room, WATCHER, script + "return looks") for room in TWINS]
-
-    for game in games:
-        if isinstance(game, str):
-            sys.exit(game)
+    games = []
+    with open_site() as open_tab:
+        for room in TWINS:
+            with open_tab(f"/?room={room}", WATCHER) as tab:
+                games.append(tab.evaluate(script + "return looks"))
 
     for step, first, second in zip(steps, *games):
         if not first:
