@@ -1,7 +1,6 @@
-import json
 import test_tabs { css, open_blank_tab, open_tab }
 import ./player { picks, press_all }
-import ./rules/tour
+import ./saves { exact_copy, save }
 
 with test_tabs
 
@@ -26,8 +25,7 @@ test "the largest room fits a laptop's window without scrolling" {
 test "it still fits with an echo picked, a reason on show, or the room lit" {
   tab = open_tab("/?room=8")
   if each(false, true) {
-    walls = json.encode(tour.rooms[7].panels)
-    tab.store(:local, "progress", `{"attempts": [[8, {"layout": ` + walls + `}]]}`)
+    save(tab, 8, exact_copy(8))
     press_all(tab, "1 up")
     expect tab.is_visible("Next room")
   } else {

@@ -1,6 +1,7 @@
 import test_tabs { BrowserTab, css, open_blank_tab, wait }
 import ./player { FakeSpeaker, bench, drag, is_dark, line_at, open_with_upright_panel }
 import ./rules/synth
+import ./saves { exact_copy, save }
 import ./speaker { Speaker }
 
 with test_tabs
@@ -60,8 +61,7 @@ test "a match is by ear only if the dark room's ticks were never on show" {
 // Only a bench that was saved by hand, or under other rules, matches while its room is dark.
 test "a bench that Undo brings back is judged like any other" {
   tab = open_blank_tab()
-  layout = `[{"length": 500, "x": 760, "y": 350, "angle": 90}]`
-  tab.store(:local, "progress", `{"attempts": [[1, {"layout": ` + layout + `}]]}`)
+  save(tab, 1, exact_copy(1))
   tab.visit("/")
   tab.press_in("Panel 1: 7.6 m across, 3.5 m down, turned 90°", "backspace")
   expect is_dark(tab)

@@ -6,6 +6,7 @@ import ./player { FakeSpeaker }
 import ./rules/attempt { Attempt, Layout }
 import ./rules/panel { Panel }
 import ./rules/tour
+import ./saves { exact_copy, has_saved, panels_at, save, save_text, saved_attempt, set_bench }
 import ./speaker { Speaker }
 
 type Move = toward | away | undo | redo | listen | strip | hint | start_over | reload
@@ -42,9 +43,10 @@ fn Model.look(edit self, tabs: [BrowserTab]) {
 // Stands the panel one press short of a match. That would take 41 presses, so it's written into
 // what's saved, where the rest of the attempt is left as the page had it.
 fn set_up(tab: BrowserTab) {
-  text = tab.stored(:local, "progress") else `{"attempts": [[1, {"layout": [null]}]]}`
-  layout = `[{"length": 500, "x": 720, "y": 250, "angle": 90}]`
-  tab.store(:local, "progress", text.replace("[null]", layout))
+  left = if has_saved(tab) { saved_attempt(tab, 1) } else { Attempt(tour.rooms[0]) }
+  expect left.layout == [none]
+  layout = panels_at(1, [(720, 250, 90)])
+  save(tab, 1, layout, is_lit: left.is_lit, had_help: left.had_help, mark: left.mark)
 }
 
 fn make(tab: BrowserTab, move: Move) {
@@ -81,28 +83,16 @@ test "a room is lit just when it's been matched, and by ear just when no help wa
   }
 }
 
-const both_out = """
-  \{"attempts": [[2, \{"layout": [
-    \{"length": 500, "x": 500, "y": 180, "angle": 0},
-    \{"length": 500, "x": 470, "y": 100, "angle": 0}
-  ]}]]}
-  """
-
 test "a tab that slept while another stood a panel leaves that panel standing"
     with test_tabs, Speaker = FakeSpeaker {} {
   tab = open_tab("/?room=2")
   tab.press("1")
-  tab.store(:local, "progress", both_out, is_heard: false)
+  set_bench(tab, 2, [(500, 180, 0), (470, 100, 0)], is_heard: false)
   tab.press(each("up", "ctrl+z"))
   expect tab.count("Panel 2: 4.7 m across, 1.0 m down, turned 0°") == 1
 }
 
 const askew = tour.rooms[4]
-
-fn saved_attempt(tab: BrowserTab, number: Int) -> Attempt {
-  text = tab.stored(:local, "progress") else panic("nothing is saved")
-  json.decode<Progress>(text).attempt_at(number, tour.rooms[number - 1])
-}
 
 test "in a tab that slept, a move changes only its own panel, and Undo and Redo change none"
     with test_tabs, Speaker = FakeSpeaker {} {
@@ -118,8 +108,7 @@ test "in a tab that slept, a move changes only its own panel, and Undo and Redo 
     theirs.push(if rng.below(4) > 0 { placed } else { none })
   }
 
-  text = `{"attempts": [[5, {"layout": ` + json.encode(theirs) + `}]]}`
-  tab.store(:local, "progress", text, is_heard: false)
+  save(tab, 5, theirs, is_heard: false)
   tab.press(key)
 
   var expected = copy theirs
@@ -167,12 +156,12 @@ test "damage to what's saved costs only the part that's damaged"
   }
 
   tab = open_blank_tab()
-  tab.store(:local, "progress", `{"attempts": [` + entries.join(",") + `]}`)
+  save_text(tab, `{"attempts": [` + entries.join(",") + `]}`)
   tab.visit("/?room=1")
   tab.press("1")
   for number in [2, 4, 5] {
     lost = if number == hurt { some(part) } else { none }
-    var bench: Layout = tour.rooms[number - 1].panels.map(it => some(it))
+    var bench = exact_copy(number)
     if lost is some(:panel | :panel_field) { bench[hurt_panel] = none }
     if lost is some(:layout | :attempt) { bench.fill(none) }
     kept = saved_attempt(tab, number)

@@ -1,10 +1,9 @@
 // Works the keys at random in the first room, against a model of when a panel is set down.
-import json
 import random { Rng }
 import test_tabs { BrowserTab, css, open_tab }
 import ./player { FakeSpeaker, is_dark }
-import ./rules/progress { Progress }
 import ./rules/tour
+import ./saves { save, saved_attempt }
 import ./speaker { Speaker }
 
 with test_tabs, Speaker = FakeSpeaker {}
@@ -93,7 +92,7 @@ fn Model.check(self, tab: BrowserTab) {
   expect tab.name_of(css(".panel"))
     == "Panel 1: {across} across, {down} down, turned {@drawn.angle}°"
   expect is_dark(tab) == not @is_lit
-  saved = json.decode<Progress>(tab.stored(:local, "progress") else "").attempt_at(1, first_room)
+  saved = saved_attempt(tab, 1)
   expect saved.layout == [some(@standing)] and (saved.mark != :unmatched) == @is_lit
 }
 
@@ -102,8 +101,7 @@ fn play_game(tab: BrowserTab, edit rng: Rng) -> Model {
   (x, angle) = [(720, 90), (800, 90), (760, 75), (760, 105)][rng.below(4)]
   start = Panel { length: 500, x, y: 350, angle }
   expect not first_room.accepts([start])
-  panels = json.encode([start])
-  tab.store(:local, "progress", `{"attempts": [[1, {"layout": ` + panels + `}]]}`)
+  save(tab, 1, [some(start)])
   tab.press("1")
 
   // A game keeps to three keys, so that they often overlap.

@@ -1,7 +1,6 @@
-import json
 import test_tabs { BrowserTab, css, open_blank_tab, open_tab }
-import ./rules/panel { Panel }
 import ./player { bench, drag, line_at, open_with_upright_panel }
+import ./saves { set_bench }
 
 with test_tabs
 
@@ -44,13 +43,9 @@ test "starting over takes a hint away" {
 
 test "when nothing is missing, a hint finds the stray and the spot that has it" {
   // This is the chapel, except that its right wall reaches up past the roof, where A can hear it.
-  walls = [
-    (600, 500, 660, 0), (400, 310, 160, 150), (400, 600, 110, 30), (400, 140, 460, 90),
-    (400, 860, 400, 90),
-  ]
-  layout = walls.map(((length, x, y, angle)) => some(Panel { length, x, y, angle }))
+  places = [(500, 660, 0), (310, 160, 150), (600, 110, 30), (140, 460, 90), (860, 400, 90)]
   tab = open_blank_tab()
-  tab.store(:local, "progress", `{"attempts": [[7, {"layout": ` + json.encode(layout) + `}]]}`)
+  set_bench(tab, 7, places)
   tab.visit("/?room=7")
   tab.click("Dark room from C")
   tab.click("Hint")
@@ -95,7 +90,7 @@ test "a hint still counts in a tab that slept while another started over" {
   tab = open_with_upright_panel()
   tab.click("Echo strip")
   tab.click("Hint")
-  tab.store(:local, "progress", `{"attempts": [[1, {"layout": [null]}]]}`, is_heard: false)
+  set_bench(tab, 1, [], is_heard: false)
   drag(tab, (620.0, 200.0), (760.0, 200.0))
   expect tab.is_visible("Room 1, matched")
 }

@@ -1,10 +1,9 @@
-import json
 import random
 import test_tabs { BrowserTab, css, open_tab, role, wait }
 import ./player { FakeSpeaker, bench, drag, hold, is_dark, open_to_play_by_ear }
 import ./rules/ears { clicks_in }
-import ./rules/progress { Progress }
 import ./rules/tour
+import ./saves { saved_attempt, set_bench }
 import ./speaker { Speaker }
 
 with test_tabs
@@ -144,22 +143,9 @@ test "Undo and Redo answer with a click in the player's room" with Speaker = Fak
   }
 }
 
-fn saved_layout(tab: BrowserTab) -> Layout {
-  text = tab.stored(:local, "progress") else panic("nothing is saved")
-  json.decode<Progress>(text).attempt_at(1, tour.rooms[0]).layout
-}
-
 // One press to the right lights the room. The second matches already, as only a bench that was
 // edited by hand can in the dark, so it's Undo that lights it.
-const benches: List<Str> = [
-  `[{"length": 500, "x": 720, "y": 350, "angle": 90}]`,
-  `[{"length": 500, "x": 790, "y": 350, "angle": 90}]`,
-]
-
-fn store_bench(tab: BrowserTab, panels: Str, is_heard: Bool) {
-  text = `{"attempts": [[1, {"layout": ` + panels + `}]]}`
-  tab.store(:local, "progress", text, is_heard: is_heard)
-}
+const starts = [(720, 350, 90), (790, 350, 90)]
 
 test "whatever changes the bench is answered once, by the new bench's echoes or by the chime"
     with Speaker = FakeSpeaker {} {
@@ -168,20 +154,21 @@ test "whatever changes the bench is answered once, by the new bench's echoes or 
   (room, tab) = (tour.rooms[0], open_tab("/?room=1"))
   controls: List<Str> = ["Panel 1", "Turn left", "Put away", "Undo", "Redo"]
   for game_number in 0..6 {
-    store_bench(tab, benches[game_number % 2], true)
+    set_bench(tab, 1, [starts[game_number % 2]])
     from = Spot.all[rng.below(3)]
     tab.click("Your room from {from.letter}")
     tab.press("1")
     wait(5s)
     for _ in 0..12 {
       // Now and then, another tab changes the bench without this one hearing.
-      if rng.below(10) == 0 and is_dark(tab) { store_bench(tab, benches[0], false) }
-      (before, was_dark, earlier) = (saved_layout(tab), is_dark(tab), Speaker.play.calls.size)
+      if rng.below(10) == 0 and is_dark(tab) { set_bench(tab, 1, [starts[0]], is_heard: false) }
+      before = saved_attempt(tab, 1).layout
+      (was_dark, earlier) = (is_dark(tab), Speaker.play.calls.size)
       step = (controls + ["right", "backspace", "ctrl+z", "ctrl+z", "ctrl+shift+z"])[rng.below(10)]
       if not controls.has(step) { tab.press(step) } else if tab.is_enabled(step) { tab.click(step) }
       wait(5s)
 
-      (after, calls) = (saved_layout(tab), Speaker.play.calls)
+      (after, calls) = (saved_attempt(tab, 1).layout, Speaker.play.calls)
       sounds = calls[earlier..].map(call => call.args.sound)
       if was_dark and not is_dark(tab) {
         expect sounds == [synth.chime()]

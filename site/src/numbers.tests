@@ -1,9 +1,10 @@
 // Where the panels' numbers are drawn on the strip, as Chromium lays them out.
 import random { Rng }
 import test_tabs { BoundingBox, BrowserTab, css, open_blank_tab }
-import ./player { FakeSpeaker, press_all, set_bench }
+import ./player { FakeSpeaker, press_all }
 import ./rules/panel { Panel }
 import ./rules/tour
+import ./saves { set_bench }
 import ./speaker { Speaker }
 
 with test_tabs, Speaker = FakeSpeaker {}

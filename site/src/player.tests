@@ -1,9 +1,6 @@
 // Steps that the page tests share.
-import json
 import test_tabs { BrowserTab, css, open_tab }
-import ./rules/catalog
 import ./rules/ears { clicks_in }
-import ./rules/panel { Panel }
 import ./rules/room { Spot }
 import ./rules/synth { Sound }
 import ./speaker { Speaker }
@@ -80,19 +77,3 @@ pub fn last_played() -> List<(Int, Int)> {
 pub fn picks(tab: BrowserTab) -> List<Text> { tab.texts(css(".pick")) }
 
 pub fn tally(tab: BrowserTab, spot: Spot) -> Text { tab.texts(css(".tally"))[Int(spot)] }
-
-// Saves a bench with the room's first panels at these places, each in centimeters across and down,
-// and degrees. The page hears of it as it would from another tab.
-pub fn set_bench(tab: BrowserTab, room: Int, places: [(Int, Int, Int)]) {
-  panels = catalog.room(room).panels
-  layout = List.filled_by(panels.size, index => {
-    (x, y, angle) = try places.get(index)
-    some(Panel { length: panels[index].length, x, y, angle })
-  })
-
-  tab.store(
-    :local,
-    "progress",
-    `{"attempts": [[` + "{room}" + `, {"layout": ` + json.encode(layout) + `}]]}`,
-  )
-}

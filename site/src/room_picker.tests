@@ -1,5 +1,6 @@
 import test_tabs { BrowserTab, css, open_blank_tab, open_tab, wait }
 import ./player { FakeSpeaker, drag, line_at, open_with_upright_panel }
+import ./saves { panels_at, save, save_text, set_bench }
 import ./speaker { Speaker }
 
 with test_tabs
@@ -64,10 +65,6 @@ test "an address with no such room opens the first" {
   expect title(open_tab("/?room={each("0", "1000", "-3", "two", "")}")) == "1. One wall"
 }
 
-fn save_layout(tab: BrowserTab, layout: Str) {
-  tab.store(:local, "progress", `{"attempts": [[1, {"layout": ` + layout + `}]]}`)
-}
-
 test "a saved attempt that doesn't fit its room is set aside" {
   layout = each(
     `[null, null]`,
@@ -75,10 +72,10 @@ test "a saved attempt that doesn't fit its room is set aside" {
     `[{"length": 500, "x": 5000, "y": 100, "angle": 0}]`,
   )
   tab = open_blank_tab()
-  save_layout(tab, layout)
+  save_text(tab, `{"attempts": [[1, {"layout": ` + layout + `}]]}`)
   tab.visit("/")
   expect tab.count(css(".rack button")) == 1 and tab.count(css(".panel")) == 0
-  save_layout(tab, `[{"length": 500, "x": 500, "y": 100, "angle": 0}]`)
+  set_bench(tab, 1, [(500, 100, 0)])
   expect line_at(tab, ".board") == "250,100 750,100"
 }
 
@@ -95,7 +92,7 @@ const saved_in_room_12 = """
 
 test "a bench that was saved in a grown room can be finished later" {
   tab = open_blank_tab()
-  tab.store(:local, "progress", saved_in_room_12)
+  save_text(tab, saved_in_room_12)
   tab.visit("/?room=12")
   expect title(tab) == "12. The hollow pantry"
   expect tab.count(css(".panel")) == 5 and tab.count(css(".lit")) == 0
@@ -108,16 +105,14 @@ test "a bench that was saved in a grown room can be finished later" {
 test "a tab that slept through a match doesn't take it back with its next move" {
   tab = open_tab("/")
   tab.click("Panel 1")
-  matched = `{"attempts": [[1, {"layout": [null], "had_help": true, "mark": "matched"}]]}`
-  tab.store(:local, "progress", matched, is_heard: false)
+  save(tab, 1, [none], had_help: true, mark: :matched, is_heard: false)
   tab.click("Turn right")
   expect tab.is_visible("Room 1, matched") and line_at(tab, ".board") == "251,158 749,202"
 }
 
 test "the last room leads on to the first" {
   tab = open_blank_tab()
-  attempt = `{"layout": [null, null, null, null, null], "is_lit": true, "mark": "matched"}`
-  tab.store(:local, "progress", `{"attempts": [[999, ` + attempt + `]]}`)
+  save(tab, 999, panels_at(999, []), is_lit: true, mark: :matched)
   tab.visit("/?room=999")
   tab.click("Next room")
   expect title(tab) == "1. One wall"
@@ -125,8 +120,7 @@ test "the last room leads on to the first" {
 
 test "a room whose saved bench is set aside keeps its mark" with Speaker = FakeSpeaker {} {
   tab = open_blank_tab()
-  attempt = `{"layout": [null, null], "mark": "matched_by_ear"}`
-  tab.store(:local, "progress", `{"attempts": [[1, ` + attempt + `]]}`)
+  save(tab, 1, [none, none], mark: :matched_by_ear)
   tab.visit("/?room=1")
   tab.click("Panel 1")
   expect tab.name_of(css("nav [aria-current]")) == "Room 1, matched by ear"
@@ -137,7 +131,7 @@ test "a saved panel that's off the floor doesn't cost another room its match"
   matched = `[1, {"layout": [null], "mark": "matched_by_ear"}]`
   damaged = `[2, {"layout": [{"length": 500, "x": 5000, "y": 180, "angle": 0}, null]}]`
   tab = open_blank_tab()
-  tab.store(:local, "progress", `{"attempts": [` + matched + ", " + damaged + `]}`)
+  save_text(tab, `{"attempts": [` + matched + ", " + damaged + `]}`)
   tab.visit("/?room=3")
   tab.press("1")
   tab.reload()

@@ -1,6 +1,7 @@
 // Which echo is left over, when more than one could pair.
 import test_tabs { BrowserTab, css, open_tab }
-import ./player { FakeSpeaker, is_dark, press_all, set_bench, tally }
+import ./player { FakeSpeaker, is_dark, press_all, tally }
+import ./saves { set_bench }
 import ./speaker { Speaker }
 
 with test_tabs, Speaker = FakeSpeaker {}

@@ -2,6 +2,7 @@ import test_tabs { BrowserTab, css, open_blank_tab, open_tab, wait }
 import ./player { FakeSpeaker, bench, drag, last_played, open_with_upright_panel, picks, press_all }
 import ./rules/catalog
 import ./rules/geometry { floor_depth, floor_width }
+import ./saves { has_saved }
 import ./speaker { Speaker }
 
 fn tallies(tab: BrowserTab) -> List<Text> { tab.texts(css(".tally")) }
@@ -114,7 +115,7 @@ test "one echo shows no ticks, and a press on a tick picks it"
     with test_tabs, Speaker = FakeSpeaker {} {
   tab = open_tab("/?room=8")
   tab.click("Later at A")
-  expect tab.count(css(".tick")) == 0 and tab.stored(:local, "progress") is none
+  expect tab.count(css(".tick")) == 0 and not has_saved(tab)
   tab.click("Earlier at A")
   expect tab.count(css(".tick.hidden")) == 5 and tab.count(css(".picked")) == 0
   tab.click("Your room from B")

@@ -1,8 +1,7 @@
 // Which echo of how many, and when the page may say.
-import json
 import test_tabs { BrowserTab, css, open_tab, wait }
 import ./player { FakeSpeaker, is_dark, last_played, open_without_strip, picks, press_all, tally }
-import ./rules/tour
+import ./saves { exact_copy, save }
 import ./speaker { Speaker }
 
 with test_tabs, Speaker = FakeSpeaker {}
@@ -150,8 +149,7 @@ test "a pick that's past the last echo becomes the last, however its total appea
       "strip" => tab.click("Echo strip")
       "hint" => tab.click("Hint")
       "match" => {
-        walls = json.encode(tour.rooms[7].panels)
-        tab.store(:local, "progress", `{"attempts": [[8, {"layout": ` + walls + `}]]}`)
+        save(tab, 8, exact_copy(8))
         press_all(tab, "1 up")
       }
       else => open_tab("/?room=8").click("Hint")
