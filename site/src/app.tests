@@ -1,5 +1,5 @@
-import test_tabs { css, open_blank_tab, open_tab }
-import ./player { picks, press_all }
+import test_tabs { css, open_tab }
+import ./player { open_at_size, open_on_phone, picks, press_all }
 import ./saves { exact_copy, save }
 
 with test_tabs
@@ -39,10 +39,7 @@ test "it still fits with an echo picked, a reason on show, or the room lit" {
 }
 
 test "on a phone, a finger can pick an echo and play Together at any spot" {
-  tab = open_blank_tab()
-  tab.add_touch_screen()
-  tab.resize(340, 700)
-  tab.visit("/?room=8")
+  tab = open_on_phone(340, 700, room: 8)
   for letter in ["A", "B", "C"] {
     tab.tap("Later at {letter}")
     tab.tap("Together from {letter}")
@@ -55,9 +52,7 @@ test "on a phone, a finger can pick an echo and play Together at any spot" {
 }
 
 test "a pick with its total stays on one line between the buttons, which don't move" {
-  tab = open_blank_tab()
-  tab.resize(each(320, 390, 961, 1280), 800)
-  tab.visit("/?room=8")
+  tab = open_at_size(each(320, 390, 961, 1280), 800, room: 8)
   tab.click("Dark room from C")
   row = css("#station-c .picker > *")
   before = tab.bounding_boxes(row)
@@ -79,10 +74,7 @@ test "the keys still work once the button that had the focus is disabled" {
 }
 
 test "a phone fits the page, and a finger can take out a panel" {
-  tab = open_blank_tab()
-  tab.add_touch_screen()
-  tab.resize(340, 700)
-  tab.visit("/?room=8")
+  tab = open_on_phone(340, 700, room: 8)
   tab.tap("Panel 6")
   expect tab.count(css(".panel")) == 1 and not tab.overflows_horizontally(css("html"))
 }

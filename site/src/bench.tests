@@ -1,6 +1,6 @@
 import random
-import test_tabs { BrowserTab, css, open_blank_tab, open_tab }
-import ./player { FakeSpeaker, bench, drag, line_at }
+import test_tabs { BrowserTab, css, open_tab }
+import ./player { FakeSpeaker, bench, drag, line_at, open_at_size, press_all }
 import ./speaker { Speaker }
 
 with test_tabs
@@ -144,12 +144,10 @@ test "among crowded panels, a press on or beside any part of one takes hold of t
     with Speaker = FakeSpeaker {} {
   set_time_limit(120s)
   is_finger = each(false, true)
-  tab = open_blank_tab()
-  if is_finger { tab.add_touch_screen() }
-  tab.visit("/?room=8")
+  tab = open_at_size(1280, 800, room: 8, has_touch: is_finger)
 
   // They come out of the rack 30 cm apart, and the last three are shorter.
-  for number in 1..=6 { tab.press("{number}") }
+  press_all(tab, "1 2 3 4 5 6")
   var rng = random.new(Int(is_finger))
   for number in 1..=6 {
     (y, half) = (210 - 30 * number, if number <= 3 { 200 } else { 150 })
@@ -167,8 +165,7 @@ test "among crowded panels, a press on or beside any part of one takes hold of t
 
 test "a click chooses the nearest panel, and the keys then move that one" {
   tab = open_tab("/?room=2")
-  tab.press("1")
-  tab.press("2")
+  press_all(tab, "1 2")
   tab.point_at(bench, 600.0, 168.0)
   tab.pointer_down()
   tab.pointer_up()
@@ -205,10 +202,7 @@ test "on any screen, an unsteady click or tap does just what a steady one would"
     with Speaker = FakeSpeaker {} {
   set_time_limit(120s)
   (width, is_finger) = each((340, true), (800, true), (800, false), (1280, false))
-  tab = open_blank_tab()
-  if is_finger { tab.add_touch_screen() }
-  tab.resize(width, 1100)
-  tab.visit("/")
+  tab = open_at_size(width, 1100, has_touch: is_finger)
   for (x, y) in [(1.0, 0.0), (0.0, -1.0), (-0.7, 0.7)] {
     // The first press takes the panel out, and the others only choose it.
     for (target, pixels) in [("Panel 1", 12.0), ("Panel 1", 12.0), (css(".tag"), 4.0)] {

@@ -1,5 +1,7 @@
 import test_tabs { BrowserTab, css, open_blank_tab, wait }
-import ./player { FakeSpeaker, bench, drag, is_dark, line_at, open_with_upright_panel }
+import ./player {
+  FakeSpeaker, bench, drag, is_dark, line_at, open_with_upright_panel, press_all, tallies,
+}
 import ./rules/synth
 import ./saves { exact_copy, save }
 import ./speaker { Speaker }
@@ -18,7 +20,7 @@ test "a match lights the room, and lays the player's panels over it" with Speake
   expect line_at(tab, ".overlay") == "730,150 730,650"
   expect tab.count(css(".ray")) == 3
   expect headline(tab) == "A match! The dashes show where your panels stand."
-  expect tab.texts(css(".tally")) == List.filled(3, "Sounds the same")
+  expect tallies(tab) == List.filled(3, "Sounds the same")
   wait(5s)
   expect Speaker.play.calls.last()?.args.sound == synth.chime()
 }
@@ -78,8 +80,7 @@ fn all_but_the_panel(tab: BrowserTab) -> (Text, Int) {
 test "without help, nothing on the page says how near a dragged panel is to a match"
     with Speaker = FakeSpeaker {} {
   tab = open_with_upright_panel()
-  keys = each("", "s", "s a b c", "s r")
-  for key in keys.words() { tab.press(key) }
+  press_all(tab, each("", "s", "s a b c", "s r"))
   tab.point_at(bench, 620.0, 200.0)
   tab.pointer_down()
   tab.point_at(bench, 950.0, 200.0)

@@ -2,7 +2,7 @@
 import json
 import random
 import test_tabs { BrowserTab, css, open_blank_tab, open_tab }
-import ./player { FakeSpeaker }
+import ./player { FakeSpeaker, press_all }
 import ./rules/attempt { Attempt, Layout }
 import ./rules/panel { Panel }
 import ./rules/tour
@@ -100,7 +100,7 @@ test "in a tab that slept, a move changes only its own panel, and Undo and Redo 
   key = each("up", "e", "backspace", "ctrl+z", "ctrl+shift+z")
   moved = rng.below(4)
   tab = open_tab("/?room=5")
-  for step in ["{rng.below(4) + 1}", "{moved + 1}", "down", "down", "ctrl+z"] { tab.press(step) }
+  press_all(tab, "{rng.below(4) + 1} {moved + 1} down down ctrl+z")
 
   var theirs: Layout = []
   for panel in askew.panels {

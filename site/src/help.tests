@@ -1,6 +1,5 @@
 import test_tabs { css, open_tab, role }
-import ./player { FakeSpeaker }
-import ./rules/ears { clicks_in }
+import ./player { FakeSpeaker, played }
 import ./speaker { Speaker }
 
 with test_tabs
@@ -9,9 +8,7 @@ test "each sample sounds as its label says" with Speaker = FakeSpeaker {} {
   tab = open_tab("/")
   tab.click("How to play")
   for label in ["Near", "Far", "Left", "Half right", "Right"] { tab.click(label) }
-  heard = Speaker.play.calls.map(call => clicks_in(call.args.sound)[1])
-  expect heard.map(it => (it.ms, it.percent_right))
-    == [(233, 50), (1166, 50), (583, 1), (583, 82), (583, 99)]
+  expect played() == [[(233, 50)], [(1166, 50)], [(583, 1)], [(583, 82)], [(583, 99)]]
 }
 
 test "the game takes no keys while the help is open" {

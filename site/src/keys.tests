@@ -1,5 +1,7 @@
 import test_tabs { BrowserTab, css, open_tab, wait }
-import ./player { FakeSpeaker, bench, drag, hold, is_dark, line_at, open_to_play_by_ear, press_all }
+import ./player {
+  FakeSpeaker, bench, drag, hold, is_dark, line_at, open_to_play_by_ear, press_all, tally,
+}
 import ./speaker { Speaker }
 
 with test_tabs
@@ -40,8 +42,7 @@ test "after leaving the window, tabbing onto a panel still chooses it"
 test "an arrow that's held keeps sliding" {
   tab = open_tab("/")
   tab.press("1")
-  tab.key_down("up")
-  tab.key_repeat("up")
+  hold(tab, "up", 2)
   tab.key_up("up")
   expect line_at(tab, ".board") == "250,160 750,160"
 }
@@ -196,7 +197,7 @@ test "the strip and its counts follow a held key, which is heard only once it's 
   press_all(tab, "s d")
   hold(tab, "right", 26)
   wait(1s)
-  expect tab.texts(css("#station-a .tally")) == ["Sounds the same"] and is_dark(tab)
+  expect tally(tab, :a) == "Sounds the same" and is_dark(tab)
   expect tab.count(css(".paired")) == 2 and Speaker.play.calls.size == 1
   for _ in 0..4 { tab.key_repeat("right") }
   tab.key_up("right")

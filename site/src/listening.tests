@@ -1,19 +1,11 @@
 import random
-import test_tabs { BrowserTab, css, open_tab, role, wait }
-import ./player { FakeSpeaker, bench, drag, hold, is_dark, open_to_play_by_ear }
-import ./rules/ears { clicks_in }
+import test_tabs { css, open_tab, role, wait }
+import ./player { FakeSpeaker, drag, hold, is_dark, open_to_play_by_ear, played }
 import ./rules/tour
 import ./saves { saved_attempt, set_bench }
 import ./speaker { Speaker }
 
 with test_tabs
-
-// The echoes of each sound so far, as their delays in milliseconds and how far right they were.
-fn played() -> List<List<(Int, Int)>> {
-  Speaker.play.calls.map(
-    call => clicks_in(call.args.sound)[1..].map(it => (it.ms, it.percent_right))
-  )
-}
 
 // The first room's wall is 4.2 m to the right of A, 3.4 m from B and 1.8 m from C.
 const from_a = (979, 99)

@@ -1,20 +1,13 @@
 // Where the panels' numbers are drawn on the strip, as Chromium lays them out.
 import random { Rng }
-import test_tabs { BoundingBox, BrowserTab, css, open_blank_tab }
-import ./player { FakeSpeaker, press_all }
+import test_tabs { BoundingBox, BrowserTab, css }
+import ./player { FakeSpeaker, open_at_size, press_all }
 import ./rules/panel { Panel }
 import ./rules/tour
 import ./saves { set_bench }
 import ./speaker { Speaker }
 
 with test_tabs, Speaker = FakeSpeaker {}
-
-fn open_at_width(width: Int, room: Int) -> BrowserTab {
-  tab = open_blank_tab()
-  tab.resize(width, 844)
-  tab.visit("/?room={room}")
-  tab
-}
 
 fn gap(a: BoundingBox, b: BoundingBox) -> F64 {
   (a.x + a.width / 2.0 - b.x - b.width / 2.0).hypot(a.y + a.height / 2.0 - b.y - b.height / 2.0)
@@ -25,7 +18,7 @@ fn part_of(tab: BrowserTab, echo: Str, part: Str) -> BoundingBox {
 }
 
 test "two ticks at about the same distance each have their own number beside them" {
-  tab = open_at_width(each(1280, 390), 2)
+  tab = open_at_size(each(1280, 390), 844, room: 2)
   set_bench(tab, 2, [(410, 140, 160), (150, 450, 60)])
   for (keys, distance) in [("", "1.9 m"), ("2 right right", "1.8 m")] {
     press_all(tab, keys)
@@ -81,7 +74,7 @@ fn touches(a: BoundingBox, b: BoundingBox) -> Bool {
 test "however ticks crowd, each number is in the clear, and nearest its own bead or joined to it" {
   set_time_limit(120s)
   width = each(1280, 390)
-  tab = open_at_width(width, 8)
+  tab = open_at_size(width, 844, room: 8)
   var rng = random.new(width), most = 0
   for _ in 0..25 {
     set_bench(tab, 8, crowd(edit rng))

@@ -1,5 +1,5 @@
 // Picking one echo, and what's heard while it's picked.
-import test_tabs { BrowserTab, css, open_tab, wait }
+import test_tabs { css, open_tab, wait }
 import ./player { FakeSpeaker, is_dark, last_played, open_without_strip, picks, press_all, tally }
 import ./speaker { Speaker }
 

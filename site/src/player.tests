@@ -1,5 +1,5 @@
 // Steps that the page tests share.
-import test_tabs { BrowserTab, css, open_tab }
+import test_tabs { BrowserTab, css, open_blank_tab, open_tab }
 import ./rules/ears { clicks_in }
 import ./rules/room { Spot }
 import ./rules/synth { Sound }
@@ -64,16 +64,36 @@ pub fn open_without_strip(room: Int) -> BrowserTab {
   tab
 }
 
+pub fn open_at_size(width: Int, height: Int, room: Int = 1, has_touch: Bool = false) -> BrowserTab {
+  tab = open_blank_tab()
+  if has_touch { tab.add_touch_screen() }
+  tab.resize(width, height)
+  tab.visit("/?room={room}")
+  tab
+}
+
+pub fn open_on_phone(width: Int, height: Int, room: Int = 1) -> BrowserTab {
+  open_at_size(width, height, room: room, has_touch: true)
+}
+
 pub fn last_sound() -> Sound {
   calls = Speaker.play.calls
   calls[calls.size - 1].args.sound
 }
 
-// The echoes of the latest sound, as their delays in milliseconds and how far right they were.
-pub fn last_played() -> List<(Int, Int)> {
-  clicks_in(last_sound())[1..].map(it => (it.ms, it.percent_right))
+// A sound's echoes, as their delays in milliseconds and how far right they were.
+fn echoes_in(sound: Sound) -> List<(Int, Int)> {
+  clicks_in(sound)[1..].map(it => (it.ms, it.percent_right))
 }
+
+pub fn played() -> List<List<(Int, Int)>> {
+  Speaker.play.calls.map(call => echoes_in(call.args.sound))
+}
+
+pub fn last_played() -> List<(Int, Int)> { echoes_in(last_sound()) }
 
 pub fn picks(tab: BrowserTab) -> List<Text> { tab.texts(css(".pick")) }
 
-pub fn tally(tab: BrowserTab, spot: Spot) -> Text { tab.texts(css(".tally"))[Int(spot)] }
+pub fn tallies(tab: BrowserTab) -> List<Text> { tab.texts(css(".tally")) }
+
+pub fn tally(tab: BrowserTab, spot: Spot) -> Text { tallies(tab)[Int(spot)] }

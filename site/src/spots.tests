@@ -1,5 +1,5 @@
 import test_tabs { BrowserTab, css, open_tab, wait }
-import ./player { FakeSpeaker }
+import ./player { FakeSpeaker, press_all, tallies }
 import ./speaker { Speaker }
 
 with test_tabs
@@ -35,8 +35,7 @@ test "the ring and the strip's sweep keep time with the echoes" {
 
 test "a path meets its panel square on, and flashes there as its echo is heard" {
   tab = open_tab("/")
-  tab.press("1")
-  for _ in 0..6 { tab.press("e") }
+  press_all(tab, "1" + " e".repeat(6))
   tab.click("Your room from B")
   wait(100ms)
 
@@ -52,8 +51,7 @@ test "without help, a click in the dark room adds one ring to the page, and noth
   outside = tab.count(css("main *")) - tab.count(css("#dark-room *"))
   tab.click("Dark room from A")
   words = tab.screen()
-  expect tab.texts(css(".tally"))
-    == ["Listen to your room to compare", "Not heard yet", "Not heard yet"]
+  expect tallies(tab) == ["Listen to your room to compare", "Not heard yet", "Not heard yet"]
 
   // The echoes are at 1.2, 2.0, 3.4, 4.1 and 4.9 m, and the click lasts 1654 ms.
   for _ in 0..16 {

@@ -2,7 +2,8 @@
 import random
 import test_tabs { BrowserTab, css, open_tab, wait }
 import ./player {
-  FakeSpeaker, bench, hold, is_dark, last_sound, open_to_play_by_ear, picks, press_all,
+  FakeSpeaker, bench, hold, is_dark, last_sound, open_to_play_by_ear, picks, press_all, tallies,
+  tally,
 }
 import ./rules/echoes { Echo }
 import ./rules/panel { Panel }
@@ -17,7 +18,7 @@ test "without the strip, a count doesn't follow a drag or a held key" {
   tab = open_to_play_by_ear()
   tab.click("Both from A")
   wait(5s)
-  expect tab.texts(css("#station-a .tally")) == ["0 of 1 echo paired · 1 stray"]
+  expect tally(tab, :a) == "0 of 1 echo paired · 1 stray"
   if each(false, true) {
     hold(tab, "right", 26)
   } else {
@@ -27,9 +28,9 @@ test "without the strip, a count doesn't follow a drag or a held key" {
   }
 
   expect tab.name_of(css(".panel")) == "Panel 1: 7.6 m across, 2.5 m down, turned 90°"
-  expect tab.texts(css("#station-a .tally")) == ["Listen to your room to compare"]
+  expect tally(tab, :a) == "Listen to your room to compare"
   wait(5s)
-  expect tab.texts(css("#station-a .tally")) == ["Listen to your room to compare"]
+  expect tally(tab, :a) == "Listen to your room to compare"
 }
 
 const corner = tour.rooms[1]
@@ -72,7 +73,7 @@ fn Ears.listen(edit self, tab: BrowserTab) {
 }
 
 fn Ears.note_counts(edit self, tab: BrowserTab) {
-  for index, text in tab.texts(css(".tally")) {
+  for index, text in tallies(tab) {
     if text.contains("paired") { @counted.add(Spot.all[index]) }
   }
 }
@@ -161,7 +162,7 @@ test "without the strip, a spot has a count just when both rooms were heard from
     ears.listen(tab)
     panels = drawn(tab)
     expect is_dark(tab)
-    expect tab.texts(css(".tally")) == Spot.all.map(spot => ears.tally(spot, panels))
+    expect tallies(tab) == Spot.all.map(spot => ears.tally(spot, panels))
     expect picks(tab) == Spot.all.map(spot => ears.pick(spot))
     counts += tab.count(css(".counted"))
   }

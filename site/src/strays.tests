@@ -1,6 +1,6 @@
 // Which echo is left over, when more than one could pair.
 import test_tabs { BrowserTab, css, open_tab }
-import ./player { FakeSpeaker, is_dark, press_all, tally }
+import ./player { FakeSpeaker, is_dark, press_all, tallies, tally }
 import ./saves { set_bench }
 import ./speaker { Speaker }
 
@@ -18,8 +18,7 @@ test "the strip and the hint blame the panel that's off its wall, and not one th
   tab = open_tab("/?room=24")
   set_bench(tab, 24, [(160, 170, 125), (620, 160, 10), (750, 490, 125), (320, 520, 45)])
   for letter in ["A", "B", "C"] { tab.click("Dark room from {letter}") }
-  expect tab.texts(css(".tally"))
-    == ["Sounds the same", "Sounds the same", "3 of 3 echoes paired · 1 stray"]
+  expect tallies(tab) == ["Sounds the same", "Sounds the same", "3 of 3 echoes paired · 1 stray"]
   expect strays(tab, "c") == ["1"] and paired(tab, "c").has("4")
   tab.click("Hint")
   expect tab.texts(css(".hidden-room .caption")) == [

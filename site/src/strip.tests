@@ -1,11 +1,12 @@
-import test_tabs { BrowserTab, css, open_blank_tab, open_tab, wait }
-import ./player { FakeSpeaker, bench, drag, last_played, open_with_upright_panel, picks, press_all }
+import test_tabs { BrowserTab, css, open_tab, wait }
+import ./player {
+  FakeSpeaker, bench, drag, last_played, open_on_phone, open_with_upright_panel, picks, press_all,
+  tallies, tally,
+}
 import ./rules/catalog
 import ./rules/geometry { floor_depth, floor_width }
 import ./saves { has_saved }
 import ./speaker { Speaker }
-
-fn tallies(tab: BrowserTab) -> List<Text> { tab.texts(css(".tally")) }
 
 fn tick(tab: BrowserTab, selector: Str) -> (Text, Text) {
   (tab.attribute(css(selector), "transform") else "", tab.name_of(css(selector)))
@@ -36,7 +37,7 @@ test "the player's ticks show each echo from each spot" with test_tabs {
 test "ticks pair up during a drag, and strays are counted" with test_tabs {
   tab = open_with_upright_panel()
   tab.click("Dark room from A")
-  expect tallies(tab)[0] == "0 of 1 echo paired · 1 stray" and tab.count(css(".paired")) == 0
+  expect tally(tab, :a) == "0 of 1 echo paired · 1 stray" and tab.count(css(".paired")) == 0
   tab.point_at(bench, 620.0, 200.0)
   tab.pointer_down()
   tab.point_at(bench, 730.0, 200.0)
@@ -72,10 +73,10 @@ test "every echo fits on the strip" {
 
 test "with several echoes, it's the ones that pair that turn green" with test_tabs {
   tab = open_tab("/?room=2")
-  for key in "a 2 up up".words() { tab.press(key) }
+  press_all(tab, "a 2 up up")
 
   // From A, the left wall comes first, at 1 m. The panel pairs with the one ahead, at 2.6 m.
-  expect tallies(tab)[0] == "1 of 2 echoes paired"
+  expect tally(tab, :a) == "1 of 2 echoes paired"
   expect tick(tab, "#station-a .hidden.paired").0 == "translate(260 0)"
   expect tick(tab, "#station-a .yours.paired").0 == "translate(230 0)"
 
@@ -90,7 +91,7 @@ test "pairs and strays are counted apart, at each spot" with test_tabs {
 
   // Panel 2 is put just short of the wall ahead. Panel 1 goes 3.2 m behind A, where there's no
   // wall.
-  for key in ("a b c 2 up up 1" + " down".repeat(50)).words() { tab.press(key) }
+  press_all(tab, "a b c 2 up up 1" + " down".repeat(50))
   expect tallies(tab) == List.filled(3, "1 of 2 echoes paired · 1 stray")
   expect tick(tab, "#station-a .yours.paired").0 == "translate(230 0)"
   expect tick(tab, "#station-a .yours:not(.paired)").0 == "translate(320 0)"
@@ -108,7 +109,7 @@ test "what was heard before starting over doesn't earn a count" with test_tabs {
   tab.click("Start over")
   tab.click("Clear the bench")
   tab.click("Dark room from A")
-  expect tallies(tab)[0] == "Listen to your room to compare"
+  expect tally(tab, :a) == "Listen to your room to compare"
 }
 
 test "one echo shows no ticks, and a press on a tick picks it"
@@ -160,10 +161,7 @@ test "two ticks in one place keep their numbers apart" with test_tabs, Speaker =
 
 test "a finger picks the nearest tick, even through the sweep and one of the player's"
     with test_tabs, Speaker = FakeSpeaker {} {
-  tab = open_blank_tab()
-  tab.add_touch_screen()
-  tab.resize(340, 1300)
-  tab.visit("/?room=8")
+  tab = open_on_phone(340, 1300, room: 8)
   press_all(tab, "4 d")
 
   // A's ticks are at (121, -10), (196, -65), (338, -50), (407, -5) and (489, 70).

@@ -1,19 +1,11 @@
 // What a finger does on the bench, on screens that can't show the whole page.
 import random
-import test_tabs { BrowserTab, css, open_blank_tab }
+import test_tabs { BrowserTab, css }
 import ./floor
-import ./player { FakeSpeaker, bench, press_all }
+import ./player { FakeSpeaker, bench, open_on_phone, press_all }
 import ./speaker { Speaker }
 
 with test_tabs, Speaker = FakeSpeaker {}
-
-fn open_on_phone(width: Int, height: Int, room: Int = 1) -> BrowserTab {
-  tab = open_blank_tab()
-  tab.add_touch_screen()
-  tab.resize(width, height)
-  tab.visit("/?room={room}")
-  tab
-}
 
 // Slides a finger between two places on the bench, and gives how many pixels the page scrolled
 // down.
