@@ -1,5 +1,5 @@
 import test_tabs { css, open_tab }
-import ./player { open_at_size, open_on_phone, picks, press_all }
+import ./player { open_at_size, picks, press_all }
 import ./saves { exact_copy, save }
 
 with test_tabs
@@ -38,19 +38,6 @@ test "it still fits with an echo picked, a reason on show, or the room lit" {
   expect cards.y + cards.height <= 800.0
 }
 
-test "on a phone, a finger can pick an echo and play Together at any spot" {
-  tab = open_on_phone(340, 700, room: 8)
-  for letter in ["A", "B", "C"] {
-    tab.tap("Later at {letter}")
-    tab.tap("Together from {letter}")
-    expect tab.name_of(css(".sounding")) == "Together from {letter}"
-  }
-
-  expect picks(tab) == List.filled(3, "Echo 1")
-  expect not tab.overflows_horizontally(css("html"))
-    and not tab.overflows_horizontally(css("#station-a"))
-}
-
 test "a pick with its total stays on one line between the buttons, which don't move" {
   tab = open_at_size(each(320, 390, 961, 1280), 800, room: 8)
   tab.click("Dark room from C")
@@ -63,20 +50,6 @@ test "a pick with its total stays on one line between the buttons, which don't m
   }
 
   expect picks(tab)[2] == "Echo 4 of 4" and not tab.overflows_horizontally(css("#station-c"))
-}
-
-test "the keys still work once the button that had the focus is disabled" {
-  tab = open_tab("/")
-  tab.click("Later at A")
-  expect tab.is_disabled("Later at A")
-  tab.press(",")
-  expect picks(tab)[0] == "All echoes"
-}
-
-test "a phone fits the page, and a finger can take out a panel" {
-  tab = open_on_phone(340, 700, room: 8)
-  tab.tap("Panel 6")
-  expect tab.count(css(".panel")) == 1 and not tab.overflows_horizontally(css("html"))
 }
 
 test "clicking about at random breaks nothing" {

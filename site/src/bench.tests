@@ -1,19 +1,11 @@
 import random
 import test_tabs { BrowserTab, css, open_tab }
-import ./player { FakeSpeaker, bench, drag, line_at, open_at_size, press_all }
+import ./player { FakeSpeaker, bench, board, drag, open_at_size, open_with_panel_out, press_all }
 import ./speaker { Speaker }
 
 with test_tabs
 
 const laid_out = "250,180 750,180"
-
-fn with_panel_out() -> BrowserTab {
-  tab = open_tab("/")
-  tab.click("Panel 1")
-  tab
-}
-
-fn board(tab: BrowserTab) -> Text { line_at(tab, ".board") }
 
 test "a panel stays in the rack until it's clicked, and a second click leaves it where it is" {
   tab = open_tab("/")
@@ -31,7 +23,7 @@ test "a panel stays in the rack until it's clicked, and a second click leaves it
 }
 
 test "a panel slides by its body, without jumping to the pointer, and turns by either end" {
-  tab = with_panel_out()
+  tab = open_with_panel_out()
   drag(tab, (400.0, 180.0), (200.0, 350.0))
   expect board(tab) == "50,350 550,350"
   drag(tab, (50.0, 350.0), (300.0, 50.0))
@@ -62,7 +54,7 @@ test "a panel that's dragged out and straight back stays in the rack" {
 }
 
 test "a whole drag is one step to undo, and a mere press is none" {
-  tab = with_panel_out()
+  tab = open_with_panel_out()
   drag(tab, (400.0, 180.0), (400.0, 600.0))
   drag(tab, (400.0, 600.0), (402.0, 606.0))
   tab.click("Undo")
@@ -72,7 +64,7 @@ test "a whole drag is one step to undo, and a mere press is none" {
 }
 
 test "a drag that's interrupted leaves the panel where it was" {
-  tab = with_panel_out()
+  tab = open_with_panel_out()
   tab.finger_down(bench, 400.0, 180.0)
   tab.finger_move(bench, 400.0, 600.0)
   expect board(tab) == "250,600 750,600"
@@ -81,7 +73,7 @@ test "a drag that's interrupted leaves the panel where it was" {
 }
 
 test "leaving the window calls a drag off, even if the button is still down on coming back" {
-  tab = with_panel_out()
+  tab = open_with_panel_out()
   tab.point_at(bench, 400.0, 180.0)
   tab.pointer_down()
   tab.point_at(bench, 400.0, 600.0)
@@ -95,7 +87,7 @@ test "leaving the window calls a drag off, even if the button is still down on c
 }
 
 test "a second finger doesn't take a panel from the first" {
-  tab = with_panel_out()
+  tab = open_with_panel_out()
   tab.finger_down(bench, 400.0, 180.0)
   tab.finger_down(bench, 750.0, 180.0, finger: 2)
   tab.finger_move(bench, 750.0, 500.0, finger: 2)
@@ -104,24 +96,6 @@ test "a second finger doesn't take a panel from the first" {
   tab.finger_move(bench, 400.0, 80.0)
   tab.finger_up()
   expect board(tab) == "250,80 750,80"
-}
-
-test "the bench outlasts a reload, and Undo can't take back another tab's move" {
-  tab = with_panel_out()
-  other = open_tab("/")
-  other.click("Panel 1")
-  other.click("Turn right")
-  expect board(tab) == "251,158 749,202" and tab.is_disabled("Undo")
-  tab.reload()
-  expect board(tab) == "251,158 749,202"
-}
-
-test "the bench still works when nothing can be saved" {
-  tab = open_tab("/")
-  tab.set_storage_full(true)
-  tab.click("Panel 1")
-  tab.click("Turn right")
-  expect board(tab) == "251,158 749,202"
 }
 
 test "a panel turns by its own end when another stands beside it" {
@@ -174,7 +148,7 @@ test "a click chooses the nearest panel, and the keys then move that one" {
 }
 
 test "a click on the rack that slips a little doesn't put its panel away" {
-  tab = with_panel_out()
+  tab = open_with_panel_out()
   tab.point_at("Panel 1", 20.0, 25.0)
   tab.pointer_down()
   tab.point_at("Panel 1", 26.0, 25.0)

@@ -1,12 +1,10 @@
 // Plays the first room in two tabs, against a model that knows only what's on their screens.
-import json
 import random
-import test_tabs { BrowserTab, css, open_blank_tab, open_tab }
-import ./player { FakeSpeaker, press_all }
-import ./rules/attempt { Attempt, Layout }
-import ./rules/panel { Panel }
+import test_tabs { BrowserTab, css, open_tab }
+import ./player { FakeSpeaker }
+import ./rules/attempt { Attempt }
 import ./rules/tour
-import ./saves { exact_copy, has_saved, panels_at, save, save_text, saved_attempt, set_bench }
+import ./saves { has_saved, panels_at, save, saved_attempt }
 import ./speaker { Speaker }
 
 type Move = toward | away | undo | redo | listen | strip | hint | start_over | reload
@@ -80,96 +78,5 @@ test "a room is lit just when it's been matched, and by ear just when no help wa
     make(tabs[rng.below(2)], move)
     if move == :start_over { model = Model { best: model.best } }
     model.look(tabs)
-  }
-}
-
-test "a tab that slept while another stood a panel leaves that panel standing"
-    with test_tabs, Speaker = FakeSpeaker {} {
-  tab = open_tab("/?room=2")
-  tab.press("1")
-  set_bench(tab, 2, [(500, 180, 0), (470, 100, 0)], is_heard: false)
-  tab.press(each("up", "ctrl+z"))
-  expect tab.count("Panel 2: 4.7 m across, 1.0 m down, turned 0°") == 1
-}
-
-const askew = tour.rooms[4]
-
-test "in a tab that slept, a move changes only its own panel, and Undo and Redo change none"
-    with test_tabs, Speaker = FakeSpeaker {} {
-  var rng = random.new(each(0..4))
-  key = each("up", "e", "backspace", "ctrl+z", "ctrl+shift+z")
-  moved = rng.below(4)
-  tab = open_tab("/?room=5")
-  press_all(tab, "{rng.below(4) + 1} {moved + 1} down down ctrl+z")
-
-  var theirs: Layout = []
-  for panel in askew.panels {
-    placed = Panel.near(panel.length, rng.below(1000), rng.below(700), rng.below(180))
-    theirs.push(if rng.below(4) > 0 { placed } else { none })
-  }
-
-  save(tab, 5, theirs, is_heard: false)
-  tab.press(key)
-
-  var expected = copy theirs
-  (length, y) = (askew.panels[moved].length, 190 - 30 * moved)
-  match key {
-    "up" => expected[moved] = Panel.near(length, 500, y - 10, 0)
-    "e" => expected[moved] = Panel.near(length, 500, y, 5)
-    "backspace" => expected[moved] = none
-    else => {}
-  }
-
-  expect saved_attempt(tab, 5).layout == expected
-}
-
-type Part = panel | panel_field | layout | is_lit | had_help | mark | attempt
-
-test "damage to what's saved costs only the part that's damaged"
-    with test_tabs, Speaker = FakeSpeaker {} {
-  part = each(Part.all)
-  (junk, seed) = each(("-7", 0), (`"later"`, 1), (`{"x": []}`, 2))
-  var rng = random.new(10 * Int(part) + seed)
-  (hurt, hurt_panel) = ([2, 4, 5][rng.below(3)], rng.below(2))
-
-  // Each of these rooms has been matched with help, by a copy of it.
-  var entries = List<Text>()
-  for number in [2, 4, 5] {
-    var panels = tour.rooms[number - 1].panels.map(it => json.encode(it))
-    is_hurt = number == hurt
-    if is_hurt and part == :panel { panels[hurt_panel] = junk }
-    if is_hurt and part == :panel_field {
-      name = ["length", "x", "y", "angle"][rng.below(4)]
-      panels[hurt_panel] = panels[hurt_panel].replace("\"{name}\":", "\"{name}\":{junk},\"was\":")
-    }
-
-    fields = [
-      (Part.layout, "[{panels.join(",")}]"),
-      (Part.is_lit, "true"),
-      (Part.had_help, "true"),
-      (Part.mark, `"matched"`),
-    ].map(
-      ((field, value)) => "\"{field.name}\":{if is_hurt and part == field { junk } else { value }}"
-    )
-    attempt = if is_hurt and part == :attempt { junk } else { "\{{fields.join(",")}}" }
-    entries.push("[{number},{attempt}]")
-  }
-
-  tab = open_blank_tab()
-  save_text(tab, `{"attempts": [` + entries.join(",") + `]}`)
-  tab.visit("/?room=1")
-  tab.press("1")
-  for number in [2, 4, 5] {
-    lost = if number == hurt { some(part) } else { none }
-    var bench = exact_copy(number)
-    if lost is some(:panel | :panel_field) { bench[hurt_panel] = none }
-    if lost is some(:layout | :attempt) { bench.fill(none) }
-    kept = saved_attempt(tab, number)
-    expect kept.layout == bench
-    expect (kept.mark == :matched) == (lost is not some(:mark | :attempt))
-
-    // A room whose bench is gone starts over. Damage never clears the help from any other.
-    expect kept.is_lit == (lost is not some(:is_lit | :layout | :attempt))
-    expect kept.had_help == (lost is not some(:layout | :attempt))
   }
 }

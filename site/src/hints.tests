@@ -1,5 +1,5 @@
 import test_tabs { BrowserTab, css, open_blank_tab, open_tab }
-import ./player { bench, drag, line_at, open_with_upright_panel }
+import ./player { bench, board, drag, open_with_upright_panel }
 import ./saves { set_bench }
 
 with test_tabs
@@ -60,7 +60,7 @@ test "a hint counts as help, and leaves the bench alone, even when nothing can b
   tab.set_storage_full(true)
   drag(tab, (620.0, 200.0), (660.0, 200.0))
   tab.click("Hint")
-  expect line_at(tab, ".board") == "660,100 660,600"
+  expect board(tab) == "660,100 660,600"
   drag(tab, (660.0, 200.0), (760.0, 200.0))
   expect tab.is_visible("Room 1, matched")
 }

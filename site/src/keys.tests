@@ -1,6 +1,6 @@
 import test_tabs { BrowserTab, css, open_tab, wait }
 import ./player {
-  FakeSpeaker, bench, drag, hold, is_dark, line_at, open_to_play_by_ear, press_all, tally,
+  FakeSpeaker, bench, board, drag, hold, is_dark, open_to_play_by_ear, picks, press_all, tally,
 }
 import ./speaker { Speaker }
 
@@ -9,7 +9,7 @@ with test_tabs
 test "a room can be matched by ear from the keyboard alone" {
   tab = open_tab("/")
   press_all(tab, "s a 1" + " e".repeat(18) + " down".repeat(10) + " right".repeat(22))
-  expect line_at(tab, ".board") == "720,100 720,600" and tab.count(css(".lit")) == 0
+  expect board(tab) == "720,100 720,600" and tab.count(css(".lit")) == 0
   tab.press("right")
   expect tab.count(css(".lit")) == 1 and tab.is_visible("Room 1, matched by ear")
 }
@@ -44,7 +44,7 @@ test "an arrow that's held keeps sliding" {
   tab.press("1")
   hold(tab, "up", 2)
   tab.key_up("up")
-  expect line_at(tab, ".board") == "250,160 750,160"
+  expect board(tab) == "250,160 750,160"
 }
 
 test "Escape, or another move, calls off a drag" {
@@ -57,7 +57,7 @@ test "Escape, or another move, calls off a drag" {
   tab.press(key)
   tab.point_at(bench, 400.0, 620.0)
   tab.pointer_up()
-  expect line_at(tab, ".board") == "250,{y} 750,{y}"
+  expect board(tab) == "250,{y} 750,{y}"
 }
 
 test "letters pick the spot and the room to click in" {
@@ -186,9 +186,9 @@ test "a drag calls off a held key, whose repeats then leave the drag alone"
   tab.key_repeat("right")
   tab.key_up("right")
   tab.pointer_up()
-  expect line_at(tab, ".board") == "250,600 750,600"
+  expect board(tab) == "250,600 750,600"
   tab.click("Undo")
-  expect line_at(tab, ".board") == "250,180 750,180"
+  expect board(tab) == "250,180 750,180"
 }
 
 test "the strip and its counts follow a held key, which is heard only once it's let go"
@@ -203,4 +203,12 @@ test "the strip and its counts follow a held key, which is heard only once it's 
   tab.key_up("right")
   wait(5s)
   expect Speaker.play.calls.size == 2
+}
+
+test "the keys still work once the button that had the focus is disabled" {
+  tab = open_tab("/")
+  tab.click("Later at A")
+  expect tab.is_disabled("Later at A")
+  tab.press(",")
+  expect picks(tab)[0] == "All echoes"
 }

@@ -1,6 +1,6 @@
-// Where the panels' numbers are drawn on the strip, as Chromium lays them out.
+// Which panel's number each tick carries, and where it's drawn as Chromium lays it out.
 import random { Rng }
-import test_tabs { BoundingBox, BrowserTab, css }
+import test_tabs { BoundingBox, BrowserTab, css, open_tab }
 import ./player { FakeSpeaker, open_at_size, press_all }
 import ./rules/panel { Panel }
 import ./rules/tour
@@ -8,6 +8,27 @@ import ./saves { set_bench }
 import ./speaker { Speaker }
 
 with test_tabs, Speaker = FakeSpeaker {}
+
+test "the player's ticks carry their panels' numbers, the lowest if one is shared" {
+  tab = open_tab("/?room=8")
+
+  // Panels 2 and 4 lie together 70 cm ahead of A, and panel 3 is 30 cm behind it.
+  press_all(tab, "3" + " down".repeat(13) + " 2 4" + " down".repeat(6))
+  expect tab.texts(css("#station-a .tick")) == ["3", "2"]
+  expect tab.texts(css("#station-a .tick.chosen")) == ["2"]
+
+  // From B, panel 3 hides the others.
+  expect tab.texts(css("#station-b .tick")) == ["3"] and tab.count(css("#station-b .chosen")) == 0
+  tab.press("3")
+  expect tab.texts(css(".tick.chosen")) == ["3", "3", "3"]
+}
+
+test "two ticks in one place keep their numbers apart" {
+  tab = open_tab("/?room=2")
+  press_all(tab, "1 2" + " down".repeat(19))
+  [first, second] = tab.bounding_boxes(css("#station-b .tick text")) else panic("B has two ticks")
+  expect not first.overlaps(second)
+}
 
 fn gap(a: BoundingBox, b: BoundingBox) -> F64 {
   (a.x + a.width / 2.0 - b.x - b.width / 2.0).hypot(a.y + a.height / 2.0 - b.y - b.height / 2.0)

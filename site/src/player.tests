@@ -21,6 +21,10 @@ pub fn line_at(tab: BrowserTab, selector: Str) -> Text {
   "{ends[0]},{ends[1]} {ends[2]},{ends[3]}"
 }
 
+pub fn board(tab: BrowserTab) -> Text { line_at(tab, ".board") }
+
+pub fn title(tab: BrowserTab) -> Text { tab.texts(css(".headline h2")).join("") }
+
 // Stands in for the browser's sound, so that a test can read back what was played.
 pub data FakeSpeaker { works: Bool = true }
 
@@ -29,10 +33,15 @@ pub FakeSpeaker is Speaker {
   fn hush(self) {}
 }
 
-// Opens the first room with its panel upright, 1.4 m short of the hidden wall.
-pub fn open_with_upright_panel() -> BrowserTab {
+pub fn open_with_panel_out() -> BrowserTab {
   tab = open_tab("/")
   tab.click("Panel 1")
+  tab
+}
+
+// Opens the first room with its panel upright, 1.4 m short of the hidden wall.
+pub fn open_with_upright_panel() -> BrowserTab {
+  tab = open_with_panel_out()
   drag(tab, (750.0, 180.0), (500.0, 600.0))
   drag(tab, (500.0, 100.0), (620.0, 200.0))
   tab

@@ -1,7 +1,6 @@
 import test_tabs { BrowserTab, css, open_tab, wait }
 import ./player {
-  FakeSpeaker, bench, drag, last_played, open_on_phone, open_with_upright_panel, picks, press_all,
-  tallies, tally,
+  FakeSpeaker, bench, drag, last_played, open_with_upright_panel, picks, press_all, tallies, tally,
 }
 import ./rules/catalog
 import ./rules/geometry { floor_depth, floor_width }
@@ -135,39 +134,4 @@ test "one echo shows no ticks, and a press on a tick picks it"
   expect tab.name_of(css(".panel")) == "Panel 3: 5.0 m across, 1.2 m down, turned 0°"
   expect last_played() == [(233, 50)] and tab.texts(css("#station-a .tick.chosen")) == ["3"]
   expect tab.name_of(css("#station-a .tick.chosen")) == "Your room: 1.0 m, straight ahead or behind"
-}
-
-test "the player's ticks carry their panels' numbers, the lowest if one is shared"
-    with test_tabs, Speaker = FakeSpeaker {} {
-  tab = open_tab("/?room=8")
-
-  // Panels 2 and 4 lie together 70 cm ahead of A, and panel 3 is 30 cm behind it.
-  press_all(tab, "3" + " down".repeat(13) + " 2 4" + " down".repeat(6))
-  expect tab.texts(css("#station-a .tick")) == ["3", "2"]
-  expect tab.texts(css("#station-a .tick.chosen")) == ["2"]
-
-  // From B, panel 3 hides the others.
-  expect tab.texts(css("#station-b .tick")) == ["3"] and tab.count(css("#station-b .chosen")) == 0
-  tab.press("3")
-  expect tab.texts(css(".tick.chosen")) == ["3", "3", "3"]
-}
-
-test "two ticks in one place keep their numbers apart" with test_tabs, Speaker = FakeSpeaker {} {
-  tab = open_tab("/?room=2")
-  press_all(tab, "1 2" + " down".repeat(19))
-  [first, second] = tab.bounding_boxes(css("#station-b .tick text")) else panic("B has two ticks")
-  expect not first.overlaps(second)
-}
-
-test "a finger picks the nearest tick, even through the sweep and one of the player's"
-    with test_tabs, Speaker = FakeSpeaker {} {
-  tab = open_on_phone(340, 1300, room: 8)
-  press_all(tab, "4 d")
-
-  // A's ticks are at (121, -10), (196, -65), (338, -50), (407, -5) and (489, 70).
-  for (x, y, pick) in [(130.0, 0.0, 1), (365.0, -20.0, 3), (380.0, -20.0, 4), (525.0, 40.0, 5)] {
-    tab.finger_down(css("#station-a .strip"), x, y)
-    tab.finger_up()
-    expect picks(tab)[0] == "Echo {pick} of 5"
-  }
 }

@@ -1,11 +1,11 @@
-// What a finger does on the bench, on screens that can't show the whole page.
+// Playing by finger, on screens that can't show the whole page.
 import random
 import test_tabs { BrowserTab, css }
 import ./floor
-import ./player { FakeSpeaker, bench, open_on_phone, press_all }
+import ./player { FakeSpeaker, bench, open_on_phone, picks, press_all }
 import ./speaker { Speaker }
 
-with test_tabs, Speaker = FakeSpeaker {}
+with test_tabs
 
 // Slides a finger between two places on the bench, and gives how many pixels the page scrolled
 // down.
@@ -36,7 +36,8 @@ fn can_swipe_to(tab: BrowserTab, target: Str, from: F64, to_pixel: Int, height: 
   false
 }
 
-test "on a phone held sideways, the bench fits, and swipes on it reach the rack and the dark room" {
+test "on a phone held sideways, the bench fits, and swipes on it reach the rack and the dark room"
+    with Speaker = FakeSpeaker {} {
   (width, height) = each((740, 360), (667, 375))
   tab = open_on_phone(width, height)
   expect tab.bounding_box(bench).height <= F64(height)
@@ -44,7 +45,8 @@ test "on a phone held sideways, the bench fits, and swipes on it reach the rack 
   expect can_swipe_to(tab, "Spot A in the dark room", 10.0, height - 5, height)
 }
 
-test "on a phone, empty floor scrolls the page, while a panel slides and turns, and a spot clicks" {
+test "on a phone, empty floor scrolls the page, while a panel slides and turns, and a spot clicks"
+    with Speaker = FakeSpeaker {} {
   set_time_limit(120s)
   (width, height) = each((740, 360), (667, 375), (390, 844))
   tab = open_on_phone(width, height)
@@ -59,7 +61,8 @@ test "on a phone, empty floor scrolls the page, while a panel slides and turns, 
   expect tab.name_of(css(".panel")) == "Panel 1: 5.0 m across, 3.8 m down, turned 45°"
 }
 
-test "on any screen, the whole bench can be seen at once, at the dark room's scale" {
+test "on any screen, the whole bench can be seen at once, at the dark room's scale"
+    with Speaker = FakeSpeaker {} {
   tab = open_on_phone(390, 844, room: 8)
   for width in [320, 568, 667, 760, 761, 932, 1280] {
     for height in [240, 320, 375, 540, 844] {
@@ -71,7 +74,8 @@ test "on any screen, the whole bench can be seen at once, at the dark room's sca
   }
 }
 
-test "on any screen, a swipe from anywhere on the bench moves a panel or the page, but never both" {
+test "on any screen, a swipe from anywhere on the bench moves a panel or the page, but never both"
+    with Speaker = FakeSpeaker {} {
   set_time_limit(120s)
   (width, height) = each((568, 320), (844, 390), (390, 500), (1024, 600))
   tab = open_on_phone(width, height, room: 8)
@@ -98,5 +102,37 @@ test "on any screen, a swipe from anywhere on the bench moves a panel or the pag
     has_moved = tab.name_of(css(".panel")) != laid_out
     expect (has_moved, has_scrolled) == (is_on_panel, not is_on_panel)
     if has_moved { tab.press("ctrl+z") }
+  }
+}
+
+test "a phone fits the page, and a finger can take out a panel" {
+  tab = open_on_phone(340, 700, room: 8)
+  tab.tap("Panel 6")
+  expect tab.count(css(".panel")) == 1 and not tab.overflows_horizontally(css("html"))
+}
+
+test "on a phone, a finger can pick an echo and play Together at any spot" {
+  tab = open_on_phone(340, 700, room: 8)
+  for letter in ["A", "B", "C"] {
+    tab.tap("Later at {letter}")
+    tab.tap("Together from {letter}")
+    expect tab.name_of(css(".sounding")) == "Together from {letter}"
+  }
+
+  expect picks(tab) == List.filled(3, "Echo 1")
+  expect not tab.overflows_horizontally(css("html"))
+    and not tab.overflows_horizontally(css("#station-a"))
+}
+
+test "a finger picks the nearest tick, even through the sweep and one of the player's"
+    with Speaker = FakeSpeaker {} {
+  tab = open_on_phone(340, 1300, room: 8)
+  press_all(tab, "4 d")
+
+  // A's ticks are at (121, -10), (196, -65), (338, -50), (407, -5) and (489, 70).
+  for (x, y, pick) in [(130.0, 0.0, 1), (365.0, -20.0, 3), (380.0, -20.0, 4), (525.0, 40.0, 5)] {
+    tab.finger_down(css("#station-a .strip"), x, y)
+    tab.finger_up()
+    expect picks(tab)[0] == "Echo {pick} of 5"
   }
 }
