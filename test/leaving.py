@@ -80,6 +80,11 @@ class Player:
         self.button_down()
         self.button_up()
 
+    def press_enter_on(self, label):
+        self.ask(f"""all('[aria-label="{label}"]')[0].focus()""")
+        for kind in ("keyDown", "keyUp"):
+            self.tab.call("Input.dispatchKeyEvent", type=kind, key="Enter", text="\r", windowsVirtualKeyCode=13)
+
     def tab_on(self):
         self.press("Tab")
 
@@ -93,10 +98,13 @@ class Player:
     def miss_release(self):
         self.buttons = 0
 
-    def swap_buttons(self):
-        """Lets go while another button is down, which the browser reports only as a move."""
+    def right_button_down(self):
         self.buttons |= RIGHT_BUTTON
         self.mouse("mousePressed", "right")
+
+    def swap_buttons(self):
+        """Lets go while another button is down, which the browser reports only as a move."""
+        self.right_button_down()
         self.button_up()
 
     def let_go(self):
@@ -152,6 +160,34 @@ def a_drag_that_ends_in_another_tab_is_called_off(player):
     expect(len(player.panels(".lit")), 1, "a new drag lights the room")
 
 
+LAID_OUT = [
+    "Panel 1: 5.0 m across, 1.8 m down, turned 0°",
+    "Panel 2: 5.0 m across, 1.5 m down, turned 0°",
+]
+
+
+def a_press_on_the_rack_that_is_called_off_is_no_click(player):
+    player.hover("Panel 2")
+    player.button_down()
+    player.leave_and_come_back()
+    player.button_up()
+    expect((player.panels(), player.record()), ([], [None, 0]), "nothing comes out, is saved or is heard")
+    player.press_enter_on("Panel 1")
+    expect(player.panels(), LAID_OUT[:1], "after Enter")
+    player.click("Panel 2")
+    expect(player.panels(), LAID_OUT, "after a new click")
+
+
+def the_right_button_moves_and_chooses_nothing(player):
+    player.press("1", "2")
+    player.move_to(700, 180)
+    player.right_button_down()
+    player.move_to(700, 500)
+    player.let_go()
+    expect(player.panels(), LAID_OUT, "after the drag")
+    expect(player.panels(".panel.chosen"), LAID_OUT[1:], "the chosen panel")
+
+
 # Each starts on the floor or in the rack, and is taken to a place. Panel 1 lies from 2.5 m to 7.5 m
 # across, 1.8 m down, and panel 2 is in the rack.
 DRAGS = [
@@ -203,7 +239,7 @@ def however_a_drag_is_cut_short_it_changes_nothing(player):
 
 
 def coming_back_keeps_the_chosen_panel(player):
-    first = ["Panel 1: 5.0 m across, 1.8 m down, turned 0°"]
+    first = LAID_OUT[:1]
     player.press("1")
     player.tab_to_a_panel()
     for is_dragged in (False, True):
@@ -263,6 +299,8 @@ def wherever_the_focus_is_only_the_player_chooses(player):
 
 CASES = [
     (1, a_drag_that_ends_in_another_tab_is_called_off),
+    (2, a_press_on_the_rack_that_is_called_off_is_no_click),
+    (2, the_right_button_moves_and_chooses_nothing),
     (2, however_a_drag_is_cut_short_it_changes_nothing),
     (2, coming_back_keeps_the_chosen_panel),
     (8, wherever_the_focus_is_only_the_player_chooses),

@@ -53,6 +53,16 @@ test "a panel that's dragged out and straight back stays in the rack" {
   expect tab.count(css(".panel")) == 0 and tab.is_disabled("Undo")
 }
 
+test "a panel is put away only if its body is carried over half a meter off the floor" {
+  tab = open_with_panel_out()
+  drag(tab, (750.0, 180.0), (500.0, 800.0))
+  expect tab.name_of(css(".panel")) == "Panel 1: 5.0 m across, 2.5 m down, turned 90°"
+  drag(tab, (500.0, 100.0), (500.0, 740.0))
+  expect tab.name_of(css(".panel")) == "Panel 1: 5.0 m across, 4.5 m down, turned 90°"
+  drag(tab, (500.0, 600.0), (500.0, 760.0))
+  expect tab.count(css(".panel")) == 0
+}
+
 test "a whole drag is one step to undo, and a mere press is none" {
   tab = open_with_panel_out()
   drag(tab, (400.0, 180.0), (400.0, 600.0))

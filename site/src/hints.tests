@@ -1,6 +1,7 @@
 import test_tabs { BrowserTab, css, open_blank_tab, open_tab }
-import ./player { bench, board, drag, open_with_upright_panel }
+import ./player { FakeSpeaker, bench, board, drag, open_with_upright_panel, press_all }
 import ./saves { set_bench }
+import ./speaker { Speaker }
 
 with test_tabs
 
@@ -27,6 +28,23 @@ test "a hint goes when it's been followed, and the match isn't by ear" {
   drag(tab, (620.0, 200.0), (760.0, 200.0))
   expect tab.count(css(".hint")) == 0 and tab.is_disabled("Hint")
   expect tab.is_visible("Room 1, matched")
+}
+
+test "a hint comes back with the player, and when its echo goes missing again"
+    with Speaker = FakeSpeaker {} {
+  tab = open_tab("/?room=2")
+  follow = "1" + " e".repeat(18) + " left".repeat(28)
+  for (keys, shows) in [
+    ("h", true),
+    ("b", false),
+    ("a", true),
+    (follow, false),
+    ("backspace", true),
+  ] {
+    press_all(tab, keys)
+    expect caption(tab).starts_with("From A there's a wall at 1.0 m, 90° to the left") == shows
+    expect tab.count(css(".hint path")) == Int(shows)
+  }
 }
 
 test "starting over takes a hint away" {

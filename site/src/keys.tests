@@ -14,6 +14,16 @@ test "a room can be matched by ear from the keyboard alone" {
   expect tab.count(css(".lit")) == 1 and tab.is_visible("Room 1, matched by ear")
 }
 
+test "README.md's first match is by ear, since the strip was on but showed no dark room's tick"
+    with Speaker = FakeSpeaker {} {
+  tab = open_tab("/")
+  press_all(tab, "1" + " e".repeat(18) + " right".repeat(22))
+  expect tab.is_checked("Echo strip") and tab.count(css(".tick.hidden")) == 0
+  tab.press("right")
+  expect where_it_stands(tab) == upright_at("7.3")
+  expect tab.has_text(css(".headline"), "A match, by ear alone!")
+}
+
 test "the keys move the chosen panel and no other" {
   tab = open_tab("/?room=2")
   press_all(tab, "up q backspace 3")

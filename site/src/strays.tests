@@ -51,3 +51,14 @@ test "an echo pairs with the closer of two, unless the other way makes more pair
   tab.click("Dark room from B")
   expect tally(tab, :b) == "2 of 3 echoes paired" and strays(tab, "b") == []
 }
+
+test "a tie goes the same way, whichever panel is where" {
+  tab = open_tab("/?room=2")
+  ahead = (320, 80, 0)
+  behind = (320, 600, 0)
+  set_bench(tab, 2, each([ahead, behind], [behind, ahead]))
+  tab.click("Dark room from A")
+  expect tab.name_of(css("#station-a .yours.paired")).starts_with("Your room: 2.8 m")
+  expect tab.name_of(css("#station-a .yours:not(.paired)")).starts_with("Your room: 2.4 m")
+  expect tally(tab, :a) == "1 of 2 echoes paired · 1 stray"
+}

@@ -1,8 +1,8 @@
 // Both rooms' echoes on one clock.
-import test_tabs { css, wait }
+import test_tabs { css, open_tab, wait }
 import ./player {
   FakeSpeaker, hold, is_dark, last_played, last_sound, open_to_play_by_ear, open_without_strip,
-  press_all, tally,
+  played, press_all, tally,
 }
 import ./rules/ears { peak_of, pitch_at }
 import ./rules/echoes { Echo }
@@ -78,4 +78,23 @@ test "past the dark room's last echo, Together has just the click" {
   tab.click("Together from B")
   expect last_played().size <= 1 and last_played().first()?.0 == heard_at
   expect tab.is_enabled("Later at B")
+}
+
+test "a hint turns a repeated Together into both rooms in turn, and a practice sound ends Repeat" {
+  tab = open_tab("/")
+  press_all(tab, "1 r t")
+
+  // The panel is 0.8 m from A and the hidden wall is 4.2 m, so a click lasts 1492 ms.
+  yours = (186, 50)
+  hidden = (979, 99)
+  wait(2s)
+  expect played() == [[yours, hidden], [yours, hidden]]
+  tab.press("h")
+  wait(7s)
+  expect played()[2..] == [[hidden], [hidden], [yours], [hidden], [yours]]
+  tab.click("How to play")
+  tab.click("Far")
+  wait(10s)
+  tab.click("Back to the room")
+  expect played()[7..] == [[(1166, 50)]] and not tab.is_checked("Repeat")
 }

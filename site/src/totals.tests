@@ -162,3 +162,14 @@ test "a pick that's past the last echo becomes the last, however its total appea
   tab.click("Earlier at C")
   expect picks(tab)[2] == "Echo 3 of 4" and gave_one_echo_at(917)
 }
+
+test "a pick past the last echo has its old number again when another tab starts over" {
+  tab = open_without_strip(8)
+  step_past_the_last(tab)
+  other = open_tab("/?room=8")
+  other.click("Hint")
+  expect picks(tab)[2] == "Echo 4 of 4"
+  other.click("Start over")
+  other.click("Clear the bench")
+  expect picks(tab)[2] == "Echo 6"
+}
