@@ -1,6 +1,7 @@
 // The workbench, where the player builds their room.
 import icons { Icon }
 import ./floor { Grid, WallLine, meters }
+import ./focus
 import ./game
 import ./hands
 import ./hints { HintMarks }
@@ -18,8 +19,8 @@ pub view Bench() {
   <section
     class="side yours"
     aria-label="Your room"
-    on.pointerup={hands.let_go(event)}
-    on.pointercancel={hands.interrupt(event)}
+    on.pointerup={hands.lift_pointer(event)}
+    on.pointercancel={hands.call_off(:pointer_canceled(event.id))}
   >
     <div class="frame">
       <h2>"Your room"</h2>
@@ -122,8 +123,8 @@ view LoosePanel(index: Int, shown: Panel, is_leaving: Bool) {
     tabindex="0"
     role="group"
     aria-label="Panel {index + 1}: {meters(shown.x)} across, {meters(shown.y)} down, turned {shown.angle}°"
-    on.focus={hands.gain_focus(index)}
-    on.blur={hands.lose_focus()}
+    on.focus={focus.gain(index)}
+    on.blur={focus.lose()}
   >
     <g class="body">
       <WallLine class="board" wall={@wall}/>

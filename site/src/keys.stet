@@ -77,7 +77,7 @@ pub fn press(event: KeyEvent) {
     :slide(dx, dy) => hands.nudge(event, it => it.slid(dx, dy))
     :turn(degrees) => hands.nudge(event, it => it.turned(degrees))
     :put_away => hands.put_away()
-    :cancel_move => hands.drop_grip()
+    :cancel_move => hands.call_off(:player)
     :undo => hands.undo()
     :redo => hands.redo()
     :toggle_strip => listening.set_strip(not listening.shows_strip)
