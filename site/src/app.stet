@@ -1,6 +1,7 @@
 import widgets/dialog
 import widgets/tooltips
 import ./bench { Bench }
+import ./comparisons
 import ./dark_room { DarkRoom }
 import ./game
 import ./hands
@@ -10,6 +11,7 @@ import ./hints
 import ./keys
 import ./listening
 import ./lit_room { LitRoom }
+import ./picks
 import ./room_picker { RoomPicker }
 import ./rules/aids
 import ./rules/attempt { Attempt }
@@ -23,6 +25,7 @@ import ./rules/room { Room }
 import ./speaker { Speaker, WebAudio }
 import ./stations { Stations }
 import ./strip { Strip }
+import ./strip_switch
 
 with Speaker = WebAudio {}
 
@@ -30,7 +33,7 @@ with Speaker = WebAudio {}
 
 // Whatever changes a bench goes through Progress.record, which is proved to judge it.
 claim never uses Attempt.after except [Progress.record]
-claim never uses Storage.set except [game.record, listening.set_strip]
+claim never uses Storage.set except [game.record, strip_switch.set]
 
 // Ticks and hints come only by way of aids, which is proved to hold them back until the help has
 // been noted. `hints.ask` keeps its hint to itself, and `hints.shown` is the way to see it.
@@ -40,21 +43,16 @@ claim never uses hint.choose except [hints.ask]
 
 // Without help, a dark room's echoes are only heard. They go to the click, the strip, a hint and a
 // spot's tally. No other view may work them out, and only the bench and a lit room trace paths.
-claim never uses listening.comparison_at except [
-  listening.click_once,
-  Strip,
-  hints.shown,
-  stations.Tally,
-]
+claim never uses comparisons.at except [listening.start_click, Strip, hints.shown, stations.Tally]
 
-claim never uses closely.returns except [listening.click_once]
+claim never uses closely.returns except [listening.start_click]
 claim never uses closely.givers except [Strip]
 
 // A pick's total comes by way of aids too, which holds it back until there's been a count or help.
-claim never uses aids.pick_on_show except [listening.show_picks]
+claim never uses aids.pick_on_show except [picks.show_all]
 
 claim never uses Room.echoes_of except [
-  listening.compare_all,
+  comparisons.compare_all,
   aids.pick_on_show,
   closely.returns,
   hint.choose,

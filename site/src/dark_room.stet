@@ -2,10 +2,12 @@
 import icons { Icon }
 import ./floor { Grid }
 import ./game
+import ./heard
 import ./hints
 import ./listening
 import ./lit_room { LitRoom }
 import ./spots { Spots }
+import ./strip_switch
 
 pub view DarkRoom() {
   <section class="side hidden-room" aria-label="The dark room">
@@ -32,8 +34,8 @@ pub view DarkRoom() {
           <input
             type="checkbox"
             role="switch"
-            checked={listening.shows_strip}
-            on.change={listening.set_strip(checked)}
+            checked={strip_switch.is_on}
+            on.change={strip_switch.set(checked)}
           />
           "Echo strip"
         </label>
@@ -56,6 +58,6 @@ pub view DarkRoom() {
 
 fn caption() -> Text {
   if hints.shown() is some(hint) { return hints.in_words(hint) }
-  if listening.has_begun { return "" }
+  if heard.has_begun { return "" }
   "There are walls here that you can't see. Put on headphones, and click a spot."
 }

@@ -1,7 +1,9 @@
 // The hint that the player has asked for, and how it's shown on the workbench.
+import ./comparisons
 import ./game
 import ./hands
 import ./listening
+import ./picks
 import ./rules/aids
 import ./rules/attempt { standing }
 import ./rules/hint { Hint, bearings }
@@ -12,7 +14,7 @@ var asked: Hint? = none
 pub live can_ask = not game.current.is_lit
 
 pub fn shown() -> Hint? {
-  aids.hint_on_show(game.current, listening.comparison_at(listening.spot), listening.spot, @asked)
+  aids.hint_on_show(game.current, comparisons.at(listening.spot), listening.spot, @asked)
 }
 
 pub fn ask() {
@@ -20,7 +22,7 @@ pub fn ask() {
   best = hint.choose(game.hidden, standing(hands.layout), listening.spot) else return
   @asked = best
   game.note_help()
-  listening.forget_pick(best.spot)
+  picks.forget_at(best.spot)
   listening.point_out(best.spot, if best.fault == :missing { :hidden } else { :yours })
 }
 

@@ -3,9 +3,12 @@ import widgets/shortcuts { Command, Keys }
 import ./game
 import ./hands
 import ./hints
-import ./listening { Source }
+import ./listening
+import ./picks
+import ./rules/memory { Source }
 import ./rules/panel { slide_step, turn_step }
 import ./rules/room { Spot }
+import ./strip_switch
 
 pub type Order =
   | compare(Spot)
@@ -72,7 +75,7 @@ pub fn press(event: KeyEvent) {
   match order {
     :compare(spot) => listening.listen(spot, [:hidden, :yours])
     :click(source) => listening.listen(listening.spot, [source])
-    :step(by) => listening.step(listening.spot, by)
+    :step(by) => picks.step(listening.spot, by)
     :take_out(index) => hands.take_out(index)
     :slide(dx, dy) => hands.nudge(event, it => it.slid(dx, dy))
     :turn(degrees) => hands.nudge(event, it => it.turned(degrees))
@@ -80,7 +83,7 @@ pub fn press(event: KeyEvent) {
     :cancel_move => hands.call_off(:player)
     :undo => hands.undo()
     :redo => hands.redo()
-    :toggle_strip => listening.set_strip(not listening.shows_strip)
+    :toggle_strip => strip_switch.set(not strip_switch.is_on)
     :toggle_repeat => listening.set_repeats(not listening.repeats)
     :hint => hints.ask()
   }

@@ -3,8 +3,10 @@ import icons { Icon }
 import widgets/dialog
 import ./game
 import ./hands
+import ./heard
 import ./hints
 import ./listening
+import ./picks
 import ./rules/attempt { Mark }
 import ./rules/catalog { RoomNumber, last_number }
 import ./rules/tour
@@ -13,7 +15,9 @@ import ./rules/tour
 fn leave() {
   hands.clear()
   hints.forget()
-  listening.forget()
+  listening.leave()
+  heard.forget()
+  picks.forget()
 }
 
 fn enter(number: RoomNumber) {

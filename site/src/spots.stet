@@ -1,6 +1,8 @@
 // The three spots, as they're drawn on either floor.
 import ./game
-import ./listening { Source }
+import ./heard
+import ./listening
+import ./rules/memory { Source }
 import ./rules/room { Spot }
 import ./rules/synth
 
@@ -33,7 +35,7 @@ view Marker(spot: Spot, source: Source) {
     on.keydown.enter={listening.listen(spot, [source])}
     on.keydown.space.prevent={listening.listen(spot, [source])}
   >
-    if source == :hidden and not listening.has_begun { <circle class="beckon" r="110"/> }
+    if source == :hidden and not heard.has_begun { <circle class="beckon" r="110"/> }
     <circle class="halo" r="42"/>
     <path
       class="features"

@@ -1,10 +1,16 @@
 // A card for each spot, with how the rooms compare there and the buttons that click from it.
 import icons { Icon }
-import ./listening { Source }
+import ./comparisons
+import ./game
+import ./heard
+import ./listening
+import ./picks
 import ./rules/closely { all_echoes }
+import ./rules/memory { Heard, Source }
 import ./rules/pairing { Comparison }
 import ./rules/room { Spot }
 import ./strip { Strip }
+import ./strip_switch
 
 pub view Stations() {
   <div class="stations">
@@ -23,7 +29,7 @@ view Station(spot: Spot) {
       <h3>{spot.letter}</h3>
       <Tally spot={spot}/>
     </div>
-    if listening.shows_strip { <Strip spot={spot}/> }
+    if strip_switch.is_on { <Strip spot={spot}/> }
     <Picker spot={spot}/>
     <div class="buttons">
       <ListenButton spot={spot} source={:hidden} label="Dark room"/>
@@ -41,7 +47,7 @@ view Station(spot: Spot) {
 }
 
 view Picker(spot: Spot) {
-  live pick = listening.pick_at(spot)
+  live pick = picks.at(spot)
 
   <div class="picker">
     <StepButton spot={spot} by={-1} label="Earlier">
@@ -50,7 +56,7 @@ view Picker(spot: Spot) {
     <p class="pick" class.single={@pick != all_echoes} aria-live="polite">
       if @pick == all_echoes {
         "All echoes"
-      } else if listening.total_at(spot) is some(total) {
+      } else if picks.total_at(spot) is some(total) {
         "Echo {@pick} of {total}"
       } else {
         "Echo {@pick}"
@@ -66,22 +72,31 @@ view StepButton(spot: Spot, by: Int, label: Str, children: view()) {
   <button
     class="small"
     aria-label="{label} at {spot.letter}"
-    disabled={not listening.can_step(spot, by)}
-    on.click={listening.step(spot, by)}
+    disabled={not picks.can_step(spot, by)}
+    on.click={picks.step(spot, by)}
   >
     children()
   </button>
 }
 
-view Tally(spot: Spot) {
-  live compared = listening.comparison_at(spot)
+// What a card says in place of its count, or none if it may count. The first row that fits applies.
+// Without the strip, both rooms have to be heard, or a player could find a wall just by watching
+// the count.
+table advice(is_lit: Bool, shows_strip: Bool, so_far: Heard, is_picked: Bool) -> Str? {
+  true | _    | _           | _    => none
+  _    | _    | :both_rooms | _    => none
+  _    | true | :dark_room  | _    => none
+  _    | _    | _           | true => "Listen to all echoes to compare"
+  _    | _    | :dark_room  | _    => "Listen to your room to compare"
+  _    | _    | :nothing    | _    => "Not heard yet"
+}
 
-  if listening.pick_at(spot) != all_echoes and not listening.can_count_pairs(spot) {
-    <p class="tally">"Listen to all echoes to compare"</p>
-  } else if not listening.has_heard(spot) {
-    <p class="tally">"Not heard yet"</p>
-  } else if not listening.can_count_pairs(spot) {
-    <p class="tally">"Listen to your room to compare"</p>
+view Tally(spot: Spot) {
+  live compared = comparisons.at(spot)
+  live is_picked = picks.at(spot) != all_echoes
+
+  if advice(game.current.is_lit, strip_switch.is_on, heard.at(spot), @is_picked) is some(words) {
+    <p class="tally">{words}</p>
   } else if @compared.is_match() {
     <p class="tally matched"><Icon name={icons.check}/>"Sounds the same"</p>
   } else {

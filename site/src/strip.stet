@@ -1,9 +1,12 @@
 // One spot's echoes, as ticks. The drawing's units are the echoes' own: centimeters across, and
 // degrees down from the left ear to the right.
+import ./comparisons
 import ./floor { meters }
 import ./game
 import ./hands
+import ./heard
 import ./listening
+import ./picks
 import ./rules/aids
 import ./rules/closely { Pick }
 import ./rules/echoes { Echo }
@@ -25,8 +28,7 @@ const digit_half_height = 13.0
 const press_reach = 55
 
 pub view Strip(spot: Spot) {
-  live ticks =
-    aids.ticks_on_show(game.current, listening.comparison_at(spot), listening.has_heard(spot))
+  live ticks = aids.ticks_on_show(game.current, comparisons.at(spot), heard.knows_dark_room(spot))
   live givers = closely.givers(hands.layout, game.hidden.place_of(spot))
   live labels = labels_for(@ticks.built.map(it => Place { x: it.echo.distance, y: it.echo.side }))
 
@@ -75,7 +77,7 @@ view Margins(spot: Spot, ticks: [Tick]) {
       y={y - press_reach}
       width={x + press_reach - left}
       height={2 * press_reach}
-      on.click={listening.pick_echo(spot, index + 1)}
+      on.click={picks.choose(spot, index + 1)}
     />
   }
 }
@@ -86,16 +88,16 @@ view HiddenTick(spot: Spot, pick: Pick, echo: Echo, is_paired: Bool) {
   <g
     class="tick hidden"
     class.paired={is_paired}
-    class.picked={listening.pick_at(spot) == pick}
+    class.picked={picks.at(spot) == pick}
     role="button"
     tabindex="0"
-    aria-pressed={listening.pick_at(spot) == pick}
+    aria-pressed={picks.at(spot) == pick}
     aria-label="Dark room: {describe(echo)}"
     transform="translate({echo.distance} {echo.side})"
     style.animation-delay="{synth.delay(echo.distance)}s"
-    on.click={listening.pick_echo(spot, pick)}
-    on.keydown.enter={listening.pick_echo(spot, pick)}
-    on.keydown.space.prevent={listening.pick_echo(spot, pick)}
+    on.click={picks.choose(spot, pick)}
+    on.keydown.enter={picks.choose(spot, pick)}
+    on.keydown.space.prevent={picks.choose(spot, pick)}
   >
     <rect
       x={-distance_tolerance}
