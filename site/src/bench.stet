@@ -7,13 +7,13 @@ import ./hands
 import ./hints { HintMarks }
 import ./listening { Click }
 import ./reasons { BlockedPath }
-import ./rules/attempt { standing }
-import ./rules/closely { all_echoes, wall_at, walls_of }
+import ./rules/closely { all_echoes }
 import ./rules/echoes { reflections }
 import ./rules/geometry { Point, Wall }
+import ./rules/layout { standing, standing_walls, wall_at }
+import ./rules/panel { Panel, turn_step }
 import ./rules/synth
 import ./spots { Spots }
-import ./rules/panel { Panel, turn_step }
 
 pub view Bench() {
   <section
@@ -59,7 +59,7 @@ fn caption() -> Text {
 
 // The path of each echo in the player's room, from where they stand. It flashes as it's heard.
 view Paths() {
-  live walls = walls_of(hands.layout)
+  live walls = standing_walls(hands.layout)
   live place = game.hidden.place_of(listening.spot)
 
   <g class="paths" transform="translate({@place.x} {@place.y})">
@@ -91,7 +91,7 @@ view Panels() {
     on.mousedown.prevent={}
     on.touchmove.prevent={}
   >
-    for index, panel in standing(hands.layout) key index { <Margins wall={panel.wall()}/> }
+    for index, wall in standing_walls(hands.layout) key index { <Margins wall={wall}/> }
     for index, slot in hands.layout key index {
       // A panel that's being carried off the floor is still drawn.
       carried = if hands.dragged is some(drag) and drag.index == index {

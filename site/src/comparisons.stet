@@ -2,7 +2,7 @@
 // give the room away, so the claims in app.stet say who may ask.
 import ./game
 import ./hands
-import ./rules/attempt { standing }
+import ./rules/layout { standing }
 import ./rules/pairing { Comparison }
 import ./rules/room { Spot }
 

@@ -2,8 +2,9 @@
 import router
 import storage
 import extra/undo
-import ./rules/attempt { Layout, Mark, Step }
+import ./rules/attempt { Mark, Step }
 import ./rules/catalog { RoomNumber }
+import ./rules/layout { Layout }
 import ./rules/panel { Panel }
 import ./rules/progress { Progress }
 

@@ -4,9 +4,9 @@ import page
 import ./floor
 import ./game
 import ./listening
-import ./rules/attempt { Layout }
 import ./rules/grip { Grip, Handle }
 import ./rules/hold { Cause, Hold, Outcome }
+import ./rules/layout { Layout }
 import ./rules/panel { Panel }
 
 // The left button's bit among those that are down, which a finger or a pen also sets.

@@ -2,7 +2,7 @@
 import icons { Icon }
 import ./game
 import ./room_picker
-import ./rules/attempt { standing }
+import ./rules/layout { standing }
 
 pub view Headline() {
   live is_matching = game.hidden.accepts(standing(game.current.layout))

@@ -5,8 +5,8 @@ import ./hands
 import ./listening
 import ./picks
 import ./rules/aids
-import ./rules/attempt { standing }
 import ./rules/hint { Hint, bearings }
+import ./rules/layout { standing }
 import ./strip { describe }
 
 var asked: Hint? = none

@@ -1,7 +1,7 @@
 import random
 import test_tabs { css, open_tab, role, wait }
 import ./player { FakeSpeaker, drag, hold, is_dark, open_to_play_by_ear, played }
-import ./rules/attempt { standing }
+import ./rules/layout { standing }
 import ./rules/tour
 import ./saves { saved_attempt, set_bench }
 import ./speaker { Speaker }

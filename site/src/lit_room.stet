@@ -2,12 +2,13 @@
 import ./floor { WallLine }
 import ./game
 import ./hands
-import ./rules/attempt { standing }
 import ./rules/echoes { reflections }
 import ./rules/geometry { Point, Wall }
+import ./rules/layout { standing_walls }
+import ./rules/panel { walls_of }
 
 pub view LitRoom() {
-  live walls = game.hidden.panels.map(panel => panel.wall())
+  live walls = walls_of(game.hidden.panels)
 
   <g class="lit">
     <radialGradient id="lamplight">
@@ -30,7 +31,7 @@ pub view LitRoom() {
       }
     }
     for i, wall in @walls key i { <WallLine class="hidden-wall" wall={wall}/> }
-    for i, panel in standing(hands.layout) key i { <WallLine class="overlay" wall={panel.wall()}/> }
+    for i, wall in standing_walls(hands.layout) key i { <WallLine class="overlay" wall={wall}/> }
   </g>
 }
 

@@ -2,7 +2,7 @@
 import ./game
 import ./hands
 import ./listening
-import ./rules/closely { wall_at }
+import ./rules/layout { wall_at }
 import ./rules/silence { Silence }
 
 live place = game.hidden.place_of(listening.spot)

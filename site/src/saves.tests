@@ -1,8 +1,9 @@
 // Writes and reads the saved progress, for the page tests.
 import json { Json }
 import test_tabs { BrowserTab }
-import ./rules/attempt { Attempt, Layout, Mark }
+import ./rules/attempt { Attempt, Mark }
 import ./rules/catalog
+import ./rules/layout { Layout }
 import ./rules/panel { Panel }
 import ./rules/progress { Progress }
 

@@ -3,7 +3,7 @@ import json
 import random
 import test_tabs { css, open_blank_tab, open_tab }
 import ./player { FakeSpeaker, board, line_at, open_with_panel_out, press_all, title }
-import ./rules/attempt { Layout }
+import ./rules/layout { Layout }
 import ./rules/panel { Panel }
 import ./rules/tour
 import ./saves { exact_copy, save, save_text, saved_attempt, set_bench }

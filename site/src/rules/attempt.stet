@@ -1,17 +1,8 @@
 // How far the player has got with one room. This is what's saved.
 import json { Json }
+import ./layout { Layout, standing }
 import ./panel { Panel }
 import ./room { Room }
-
-// The bench has one panel for each hidden wall, of the same length. It's none while it's in the
-// rack, where it makes no echo.
-pub type Layout = List<Panel?>
-
-pub fn standing(layout: [Panel?]) -> List<Panel> {
-  claim every panel: Panel { result.has(panel) == layout.has(panel) }
-
-  layout.filter_map(slot => slot)
-}
 
 pub type Mark = unmatched | matched | matched_by_ear
 pub Mark is Json

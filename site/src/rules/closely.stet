@@ -1,7 +1,7 @@
 // Listening closely: one of the dark room's echoes, against the echo of one of the player's panels.
-import ./attempt { standing }
 import ./echoes { Echo, has_clear_path, reflections, soonest_first }
 import ./geometry { Point, Wall }
+import ./layout { standing, standing_walls, wall_at }
 import ./panel { Panel }
 import ./places { Blend, is_clear_reflection, reflect_together }
 import ./room { Room, Spot }
@@ -45,24 +45,10 @@ fn alone(echo: Echo?) -> List<Echo> {
   if echo is some(it) { [it] } else { [] }
 }
 
-pub fn walls_of(layout: [Panel?]) -> List<Wall> { standing(layout).map(panel => panel.wall()) }
-
-// This is none unless a panel is chosen, and stands on the floor.
-pub fn wall_at(layout: [Panel?], chosen: Int?) -> Wall? {
-  claim result
-    == if chosen is some(index) and layout.get(index) is some(some(panel)) {
-      some(panel.wall())
-    } else {
-      none
-    }
-
-  (try layout.get(try chosen))?.wall()
-}
-
 // The chosen panel's echo is looked up among the whole click's, so that panels which share one give
 // the very same.
 fn echo_of(layout: [Panel?], chosen: Int?, spot: Point) -> Echo? {
-  spec all = walls_of(layout)
+  spec all = standing_walls(layout)
   claim (result is not none)
     == (wall_at(layout, chosen) is some(it)
       and any at: Blend { is_clear_reflection(all, it, spot, at) })
@@ -72,7 +58,7 @@ fn echo_of(layout: [Panel?], chosen: Int?, spot: Point) -> Echo? {
     }
   }
 
-  (walls, wall) = (walls_of(layout), try wall_at(layout, chosen))
+  (walls, wall) = (standing_walls(layout), try wall_at(layout, chosen))
   if not has_clear_path(walls, try walls.find(wall), spot) { return none }
   reflections(walls, spot).first_where(found => walls[found.wall].shares_path(wall, spot))?.echo
 }
@@ -80,7 +66,7 @@ fn echo_of(layout: [Panel?], chosen: Int?, spot: Point) -> Echo? {
 // For each of the player's echoes, soonest first, the positions in the rack of the panels that give
 // it, lowest first.
 pub fn givers(layout: [Panel?], spot: Point) -> List<List<Int>> {
-  walls = walls_of(layout)
+  walls = standing_walls(layout)
   soonest_first(walls, spot).map(found => sharers(layout, walls[found.wall], spot))
 }
 

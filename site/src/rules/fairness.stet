@@ -1,6 +1,7 @@
 // What makes a hidden room fit to be found by ear.
 import ./echoes { Echo, reflections }
 import ./geometry { Point, Wall }
+import ./panel { walls_of }
 import ./room { Room, Spot }
 
 // Echoes from walls this many centimeters apart arrive about a tenth of a second apart.
@@ -8,7 +9,7 @@ const least_echo_gap = 40
 const elbow_room = 70.0
 
 pub fn is_fair(room: Room) -> Bool {
-  walls = room.panels.map(panel => panel.wall())
+  walls = walls_of(room.panels)
   for index, wall in walls {
     if room.spots.any(spot => gap_to(wall, spot) < elbow_room) { return false }
     if walls[..index].any(other => cross(wall, other)) { return false }
@@ -20,7 +21,7 @@ pub fn is_fair(room: Room) -> Bool {
 
 // How many spots hear the wall at this position.
 pub fn listener_count(room: Room, index: Int) -> Int {
-  walls = room.panels.map(panel => panel.wall())
+  walls = walls_of(room.panels)
   room.spots.count(spot => reflections(walls, spot).any(found => found.wall == index))
 }
 

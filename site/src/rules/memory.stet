@@ -1,6 +1,6 @@
 // What the player has heard since they came into the room, or started it over. It isn't saved.
-import ./attempt { Layout }
 import ./closely { Pick, all_echoes }
+import ./layout { Layout }
 import ./room { Spot }
 
 // The room that a click sounds in. Together is one click that sounds in both.

@@ -66,3 +66,5 @@ pub fn Panel.wall(self) -> Wall {
   (dx, dy) = half_span(@length, @angle)
   Wall { start: Point { x: @x - dx, y: @y - dy }, end: Point { x: @x + dx, y: @y + dy } }
 }
+
+pub fn walls_of(panels: [Panel]) -> List<Wall> { panels.map(panel => panel.wall()) }

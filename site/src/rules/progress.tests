@@ -1,5 +1,5 @@
 import json
-import ./attempt { Layout }
+import ./layout { Layout }
 import ./tour
 
 const one_wall = tour.rooms[0]

@@ -2,7 +2,7 @@
 import ./echoes { Echo, echoes }
 import ./geometry { Point }
 import ./pairing { Comparison }
-import ./panel { Panel }
+import ./panel { Panel, walls_of }
 
 pub table Spot | letter: Str {
   a            | "A"
@@ -17,7 +17,7 @@ pub fn Room.place_of(self, spot: Spot) -> Point { @spots[Int(spot)] }
 
 // What a click from this spot would give back if these were the walls.
 pub fn Room.echoes_of(self, panels: [Panel], spot: Spot) -> List<Echo> {
-  echoes(panels.map(panel => panel.wall()), @place_of(spot))
+  echoes(walls_of(panels), @place_of(spot))
 }
 
 pub fn Room.compare(self, built: [Panel], spot: Spot) -> Comparison {

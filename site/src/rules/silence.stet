@@ -1,6 +1,6 @@
 // Why a panel on the bench gives no echo.
-import ./closely { wall_at, walls_of }
 import ./geometry { Point, Wall }
+import ./layout { standing_walls, wall_at }
 import ./panel { Panel }
 import ./places {
   Blend, Place, is_clear_reflection, is_in_the_way, is_on_wall, is_same_place, place_on,
@@ -23,8 +23,9 @@ spec fn obstructs(slot: Panel?, target: Wall, spot: Point) -> Bool {
 // `target` is the wall of one of the layout's panels.
 pub fn why_silent(layout: [Panel?], target: Wall, spot: Point) -> Silence? {
   // A panel that can be heard is never called silent, and a silent one always has a reason.
-  claim (result is none)
-    == any at: Blend { is_clear_reflection(walls_of(layout), target, spot, at) }
+  claim (result is none) == any at: Blend {
+    is_clear_reflection(standing_walls(layout), target, spot, at)
+  }
 
   // The reason is true, it's the first that applies, and no lower-numbered panel would do.
   spec is_covered = any slot in layout { covers_spot(slot, spot) }
@@ -42,7 +43,7 @@ pub fn why_silent(layout: [Panel?], target: Wall, spot: Point) -> Silence? {
 
   if layout.find_where(slot => slot is some(it) and it.wall().runs_through(spot)) is some(index) {
     spec through = wall_at(layout, index) else target
-    prove walls_of(layout).has(through)
+    prove standing_walls(layout).has(through)
     prove every at: Blend { is_in_the_way(through, spot, place_on(target, at)) } by {
       smothers(through, spot, place_on(target, at))
     }
@@ -57,7 +58,7 @@ pub fn why_silent(layout: [Panel?], target: Wall, spot: Point) -> Silence? {
 // Where the path to a wall is first stopped, measured from the spot. The panel that stops it
 // needn't be the one that's blamed.
 pub fn first_stop(layout: [Panel?], target: Wall, spot: Point) -> (F64, F64)? {
-  share = try walls_of(layout).filter_map(other => other.stops_at(target, spot)).min()
+  share = try standing_walls(layout).filter_map(other => other.stops_at(target, spot)).min()
   (x, y) = target.reach(spot)
   (x * share, y * share)
 }

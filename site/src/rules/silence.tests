@@ -1,5 +1,5 @@
 import random
-import ./closely { wall_at }
+import ./layout { wall_at }
 
 const middle = Point { x: 500, y: 400 }
 
@@ -63,11 +63,12 @@ test "a blocked path ends where a traced ray first meets a panel" (seed: u16) {
       List.filled_by(6, _ => some(Panel.near(400, rng.below(1000), rng.below(700), rng.below(180))))
     if reason(layout) is not some(:blocked_by(_)) { continue }
     (x, y) = chosen(layout).reach(middle)
-    is_along = walls_of(layout)
+    is_along = standing_walls(layout)
       .any(it => (x * F64(it.end.y - it.start.y) - y * F64(it.end.x - it.start.x)).abs() < 1e-6)
     if is_along { continue }
     blocked += 1
-    share = walls_of(layout).filter_map(it => crossing(it, x, y)).min() else panic("it's clear")
+    share =
+      standing_walls(layout).filter_map(it => crossing(it, x, y)).min() else panic("it's clear")
     end = first_stop(layout, chosen(layout), middle) else panic("it isn't stopped")
     expect (end.0 - share * x).abs() + (end.1 - share * y).abs() < 0.001
   }
