@@ -1,6 +1,6 @@
 // The workbench, where the player builds their room.
 import icons { Icon }
-import ./floor { Grid, WallLine, meters }
+import ./floor { Grid, WallLine }
 import ./focus
 import ./game
 import ./hands
@@ -14,6 +14,7 @@ import ./rules/layout { standing, standing_walls, wall_at }
 import ./rules/panel { Panel, turn_step }
 import ./rules/synth
 import ./spots { Spots }
+import ./words { meters }
 
 pub view Bench() {
   <section
@@ -60,7 +61,7 @@ fn caption() -> Text {
 // The path of each echo in the player's room, from where they stand. It flashes as it's heard.
 view Paths() {
   live walls = standing_walls(hands.layout)
-  live place = game.hidden.place_of(listening.spot)
+  live place = game.room.place_of(listening.spot)
 
   <g class="paths" transform="translate({@place.x} {@place.y})">
     for found in reflections(@walls, @place) key found.wall {
@@ -91,7 +92,7 @@ view Panels() {
     on.mousedown.prevent={}
     on.touchmove.prevent={}
   >
-    for index, wall in standing_walls(hands.layout) key index { <Margins wall={wall}/> }
+    for index, wall in standing_walls(hands.layout) key index { <PanelMargins wall={wall}/> }
     for index, slot in hands.layout key index {
       // A panel that's being carried off the floor is still drawn.
       carried = if hands.dragged is some(drag) and drag.index == index {
@@ -106,7 +107,7 @@ view Panels() {
   </g>
 }
 
-view Margins(wall: Wall) {
+view PanelMargins(wall: Wall) {
   <WallLine class="reach body" wall={wall}/>
   for which, end in [wall.start, wall.end] key which {
     <circle class="reach end" cx={end.x} cy={end.y} r="34"/>
@@ -140,7 +141,7 @@ view LoosePanel(index: Int, shown: Panel, is_leaving: Bool) {
 view Rack() {
   <div class="rack" role="group" aria-label="Panels">
     for index, slot in game.current.layout key index {
-      length = game.hidden.panels[index].length
+      length = game.room.panels[index].length
       <button
         class="plain"
         class.out={slot is not none}

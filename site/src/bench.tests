@@ -139,7 +139,7 @@ test "among crowded panels, a press on or beside any part of one takes hold of t
       pull_down(tab, x, y - 9 + rng.below(19), is_finger)
       label = tab.name_of(css(".panel.chosen"))
       expect label.starts_with("Panel {number}: 5.0 m across")
-      has_slid = label.ends_with("{floor.meters(y + 100)} down, turned 0°")
+      has_slid = label.ends_with("{meters(y + 100)} down, turned 0°")
       has_turned = not label.ends_with("turned 0°")
       expect (has_slid, has_turned) == ((x - 500).abs() < half, (x - 500).abs() == half)
       tab.press("ctrl+z")

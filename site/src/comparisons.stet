@@ -10,7 +10,7 @@ live by_spot = compare_all()
 
 // This has a name so that those claims can allow it.
 fn compare_all() -> List<Comparison> {
-  Spot.all.map(spot => game.hidden.compare(standing(hands.layout), spot))
+  Spot.all.map(spot => game.room.compare(standing(hands.layout), spot))
 }
 
 pub fn at(spot: Spot) -> Comparison { @by_spot[Int(spot)] }

@@ -15,8 +15,6 @@ pub fn place_at(across: F64, down: F64) -> (F64, F64) {
 
 pub fn centimeters_a_pixel(drawn_width: F64) -> F64 { F64(full_width) / drawn_width }
 
-pub fn meters(centimeters: Int) -> Text { "{(F64(centimeters) / 100.0).to_fixed(1)} m" }
-
 pub view WallLine(wall: Wall, ...line) {
   <line x1={wall.start.x} y1={wall.start.y} x2={wall.end.x} y2={wall.end.y} .../>
 }

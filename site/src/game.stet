@@ -19,8 +19,8 @@ live saved = storage.slot(
 pub var number: RoomNumber = linked_room() else first_unmatched(@saved.value)
 pub var history = undo.History<Layout>.new()
 
-pub live hidden = catalog.room(@number)
-pub live current = @saved.value.attempt_at(@number, @hidden)
+pub live room = catalog.room(@number)
+pub live current = @saved.value.attempt_at(@number, @room)
 
 fn linked_room() -> RoomNumber? { RoomNumber.of(try (try router.query("room")).to_int()) }
 
@@ -55,7 +55,7 @@ pub fn start_over() {
 // started over, the help that's still on show in this one has to be noted again. It returns
 // whether the step changed the saved bench.
 fn record(step: Step) -> ignorable Bool {
-  (room_number, its_room, had_help) = (@number, @hidden, @current.had_help)
+  (room_number, its_room, had_help) = (@number, @room, @current.had_help)
   @saved.change(it => {
     if had_help { it.record(room_number, its_room, :note_help) }
     before = it.attempt_at(room_number, its_room)

@@ -35,7 +35,7 @@ fn with_outcome(take panels: Layout, outcome: Outcome?) -> Layout {
 // Panels that come out of the rack by a click are stacked ahead of the spots.
 fn laid_out(index: Int) -> Panel {
   game.current.layout[index]
-    else Panel.near(game.hidden.panels[index].length, 500, 180 - 30 * index, 0)
+    else Panel.near(game.room.panels[index].length, 500, 180 - 30 * index, 0)
 }
 
 pub fn choose(index: Int) { @chosen = index }

@@ -5,6 +5,7 @@ import ./player { FakeSpeaker, is_dark }
 import ./rules/tour
 import ./saves { save, saved_attempt }
 import ./speaker { Speaker }
+import ./words { meters }
 
 with test_tabs, Speaker = FakeSpeaker {}
 
@@ -88,7 +89,7 @@ fn Model.put_in(edit self, tab: BrowserTab, aside: Aside) {
 }
 
 fn Model.check(self, tab: BrowserTab) {
-  (across, down) = (floor.meters(@drawn.x), floor.meters(@drawn.y))
+  (across, down) = (meters(@drawn.x), meters(@drawn.y))
   expect tab.name_of(css(".panel"))
     == "Panel 1: {across} across, {down} down, turned {@drawn.angle}°"
   expect is_dark(tab) == not @is_lit

@@ -5,13 +5,13 @@ import ./room_picker
 import ./rules/layout { standing }
 
 pub view Headline() {
-  live is_matching = game.hidden.accepts(standing(game.current.layout))
+  live is_matching = game.room.accepts(standing(game.current.layout))
 
   <div id="headline" class="headline" class.won={game.current.is_lit}>
-    <h2>"{game.number}. {game.hidden.title}"</h2>
+    <h2>"{game.number}. {game.room.title}"</h2>
     <p role="status">
       if not game.current.is_lit {
-        {game.hidden.note}
+        {game.room.note}
       } else if not @is_matching {
         "Your room no longer matches. Is there another shape that would?"
       } else {

@@ -7,7 +7,7 @@ import ./picks
 import ./rules/aids
 import ./rules/hint { Hint, bearings }
 import ./rules/layout { standing }
-import ./strip { describe }
+import ./words { describe }
 
 var asked: Hint? = none
 
@@ -19,7 +19,7 @@ pub fn shown() -> Hint? {
 
 pub fn ask() {
   if not @can_ask { return }
-  best = hint.choose(game.hidden, standing(hands.layout), listening.spot) else return
+  best = hint.choose(game.room, standing(hands.layout), listening.spot) else return
   @asked = best
   game.note_help()
   picks.forget_at(best.spot)
@@ -37,7 +37,7 @@ pub fn in_words(it: Hint) -> Text {
 
 pub view HintMarks() {
   if shown() is some(it) and it.fault == :missing {
-    place = game.hidden.place_of(it.spot)
+    place = game.room.place_of(it.spot)
     <g class="hint" transform="translate({place.x} {place.y})">
       <circle r={it.echo.distance}/>
       for bearing in bearings(it.echo) {

@@ -55,10 +55,8 @@ const for_chosen_panel: List<Command<Order>> = [
 
 const digits: List<Keys> = ["1", "2", "3", "4", "5", "6"]
 
-live for_rack = List.filled_by(
-  game.hidden.panels.size,
-  i => command(:take_out(i), "Take panel {i + 1}", digits[i]),
-)
+live for_rack =
+  List.filled_by(game.room.panels.size, i => command(:take_out(i), "Take panel {i + 1}", digits[i]))
 
 pub live all_commands = general + @for_rack + for_chosen_panel
 

@@ -101,7 +101,7 @@ fn start_click(from: Spot, source: Source) -> Click {
   }
 
   @sounding = click
-  returned = closely.returns(game.hidden, hands.layout, from, click.pick, click.chosen)
+  returned = closely.returns(game.room, hands.layout, from, click.pick, click.chosen)
   play(match source {
     :hidden => synth.click_and_echoes(returned.hidden)
     :yours => synth.click_and_echoes(returned.built)

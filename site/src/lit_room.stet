@@ -8,7 +8,7 @@ import ./rules/layout { standing_walls }
 import ./rules/panel { walls_of }
 
 pub view LitRoom() {
-  live walls = walls_of(game.hidden.panels)
+  live walls = walls_of(game.room.panels)
 
   <g class="lit">
     <radialGradient id="lamplight">
@@ -16,15 +16,15 @@ pub view LitRoom() {
       <stop offset="0.35" stop-color="#74c4ff" stop-opacity="0.3"/>
       <stop offset="1" stop-color="#2c6fc0" stop-opacity="0"/>
     </radialGradient>
-    for i, lamp in game.hidden.spots key i {
+    for i, lamp in game.room.spots key i {
       <circle class="lamp" cx={lamp.x} cy={lamp.y} r="680" fill="url(#lamplight)"/>
     }
-    for i, lamp in game.hidden.spots key i {
+    for i, lamp in game.room.spots key i {
       <g class="shadows">
         for j, wall in @walls key j { <polygon points={shadow(wall, lamp)}/> }
       </g>
     }
-    for i, spot in game.hidden.spots key i {
+    for i, spot in game.room.spots key i {
       for found in reflections(@walls, spot) key found.wall {
         (x, y) = @walls[found.wall].reach(spot)
         <line class="ray" transform="translate({spot.x} {spot.y})" x2={x.round()} y2={y.round()}/>

@@ -67,9 +67,9 @@ test "on any screen, the whole bench can be seen at once, at the dark room's sca
   for width in [320, 568, 667, 760, 761, 932, 1280] {
     for height in [240, 320, 375, 540, 844] {
       tab.resize(width, height)
-      (yours, hidden) = (tab.bounding_box(bench), tab.bounding_box(css("#dark-room")))
+      (yours, dark) = (tab.bounding_box(bench), tab.bounding_box(css("#dark-room")))
       expect yours.height <= F64(height) and yours.width >= 240.0
-      expect (yours.width - hidden.width).abs() < 0.1
+      expect (yours.width - dark.width).abs() < 0.1
     }
   }
 }

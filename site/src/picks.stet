@@ -14,7 +14,7 @@ live shown = show_all()
 fn show_all() -> List<ShownPick> {
   Spot.all.map(spot => {
     pick = @asked.get(spot) else all_echoes
-    aids.pick_on_show(game.current, game.hidden, spot, heard.counted.has(spot), pick)
+    aids.pick_on_show(game.current, game.room, spot, heard.counted.has(spot), pick)
   })
 }
 

@@ -5,7 +5,7 @@ import ./listening
 import ./rules/layout { wall_at }
 import ./rules/silence { Silence }
 
-live place = game.hidden.place_of(listening.spot)
+live place = game.room.place_of(listening.spot)
 live wall = wall_at(hands.layout, hands.chosen)
 
 live reason = if @wall is some(wall) {

@@ -8,7 +8,7 @@ import ./rules/synth
 
 pub view Spots(source: Source) {
   if listening.click_in(source) is some(click) {
-    place = game.hidden.place_of(click.spot)
+    place = game.room.place_of(click.spot)
 
     // The ring is always as far out as the wall that's being heard, if there is one.
     <g key={click.id} transform="translate({place.x} {place.y})">
@@ -21,7 +21,7 @@ pub view Spots(source: Source) {
 
 // A head seen from above, with its nose up the page.
 view Marker(spot: Spot, source: Source) {
-  live place = game.hidden.place_of(spot)
+  live place = game.room.place_of(spot)
   live where_to = if source == :hidden { "the dark room" } else { "your room" }
 
   <g

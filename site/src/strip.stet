@@ -1,7 +1,6 @@
 // One spot's echoes, as ticks. The drawing's units are the echoes' own: centimeters across, and
 // degrees down from the left ear to the right.
 import ./comparisons
-import ./floor { meters }
 import ./game
 import ./hands
 import ./heard
@@ -14,6 +13,7 @@ import ./rules/labels { Label, Place, labels_for }
 import ./rules/pairing { Tick, distance_tolerance, side_tolerance }
 import ./rules/room { Spot }
 import ./rules/synth
+import ./words { describe }
 
 // No spot is farther than this from a corner of the floor.
 pub const longest = 830
@@ -29,7 +29,7 @@ const press_reach = 55
 
 pub view Strip(spot: Spot) {
   live ticks = aids.ticks_on_show(game.current, comparisons.at(spot), heard.knows_dark_room(spot))
-  live givers = closely.givers(hands.layout, game.hidden.place_of(spot))
+  live givers = closely.givers(hands.layout, game.room.place_of(spot))
   live labels = labels_for(@ticks.built.map(it => Place { x: it.echo.distance, y: it.echo.side }))
 
   <svg
@@ -39,7 +39,7 @@ pub view Strip(spot: Spot) {
     aria-label="Echo strip for {spot.letter}"
   >
     <Axes/>
-    <Margins spot={spot} ticks={@ticks.hidden}/>
+    <TickMargins spot={spot} ticks={@ticks.hidden}/>
     for index, tick in @ticks.hidden key index {
       <HiddenTick spot={spot} pick={index + 1} echo={tick.echo} is_paired={tick.is_paired}/>
     }
@@ -65,7 +65,7 @@ pub view Strip(spot: Spot) {
 }
 
 // A tick is too small for a finger, so each has an unseen margin. Two that overlap meet halfway.
-view Margins(spot: Spot, ticks: [Tick]) {
+view TickMargins(spot: Spot, ticks: [Tick]) {
   for index, tick in ticks key index {
     (x, y) = (Int(tick.echo.distance), Int(tick.echo.side))
     left =
@@ -146,14 +146,4 @@ view Axes() {
       </text>
     }
   </g>
-}
-
-pub fn describe(echo: Echo) -> Text {
-  direction = match echo.side {
-    0 => "straight ahead or behind"
-    -90..=-1 => "{-echo.side}° to the left"
-    else => "{echo.side}° to the right"
-  }
-
-  "{meters(echo.distance)}, {direction}"
 }

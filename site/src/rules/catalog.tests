@@ -8,9 +8,9 @@ import ./room { Room }
 test "every room is fair, and isn't matched by an empty floor" {
   set_time_limit(120s)
   for number in 1..=last_number {
-    hidden = room(number)
-    expect fairness.is_fair(hidden)
-    expect not hidden.accepts([])
+    numbered = room(number)
+    expect fairness.is_fair(numbered)
+    expect not numbered.accepts([])
   }
 }
 
@@ -57,10 +57,10 @@ test "none of the 999 rooms has changed" {
 test "a grown room's note is true" {
   set_time_limit(120s)
   for number in 9..=last_number {
-    hidden = room(number)
-    expect hidden.note
-      == "It has {hidden.panels.size} walls, and each can be heard from at least two spots."
-    for index in 0..hidden.panels.size { expect fairness.listener_count(hidden, index) >= 2 }
+    grown = room(number)
+    expect grown.note
+      == "It has {grown.panels.size} walls, and each can be heard from at least two spots."
+    for index in 0..grown.panels.size { expect fairness.listener_count(grown, index) >= 2 }
   }
 }
 
