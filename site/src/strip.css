@@ -11,7 +11,8 @@
 .tick.paired { --tint: var(--paired) }
 .tick .leader { stroke-width: 3 }
 
-/* A number's dark outline keeps it readable over a dark room's tick. */
+/* A number's dark outline keeps it readable over a dark room's tick. At this font size and the
+   chosen one's, it has to fit a cell in rules/labels.stet, and a line's oval in strip.stet. */
 .tick text {
   fill: var(--tint);
   stroke: var(--surface);

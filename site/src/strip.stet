@@ -9,15 +9,13 @@ import ./picks
 import ./rules/aids
 import ./rules/closely { Pick }
 import ./rules/echoes { Echo }
-import ./rules/labels { Label, Place, labels_for }
+import ./rules/labels { Label, labels_for, strip_length }
 import ./rules/pairing { Tick, distance_tolerance, side_tolerance }
 import ./rules/room { Spot }
 import ./rules/synth
 import ./words { describe }
 
-// No spot is farther than this from a corner of the floor.
-pub const longest = 830
-
+// A tick has to fit in one of the cells in rules/labels.stet.
 const tick_reach = 17
 
 // A line to a number stops at the edge of an oval, which reaches this far from the number's middle.
@@ -30,11 +28,11 @@ const press_reach = 55
 pub view Strip(spot: Spot) {
   live ticks = aids.ticks_on_show(game.current, comparisons.at(spot), heard.knows_dark_room(spot))
   live givers = closely.givers(hands.layout, game.room.place_of(spot))
-  live labels = labels_for(@ticks.built.map(it => Place { x: it.echo.distance, y: it.echo.side }))
+  live labels = labels_for(@ticks.built.map(tick => tick.echo))
 
   <svg
     class="strip"
-    viewBox="-62 -112 {longest + 62} 256"
+    viewBox="-62 -112 {strip_length + 62} 256"
     role="group"
     aria-label="Echo strip for {spot.letter}"
   >
@@ -112,8 +110,8 @@ view HiddenTick(spot: Spot, pick: Pick, echo: Echo, is_paired: Bool) {
 
 view BuiltTick(echo: Echo, is_paired: Bool, panels: [Int], label: Label) {
   live number = panels[0] + 1
-  live x = label.at.x - echo.distance
-  live y = label.at.y - echo.side
+  live x = label.at.distance - echo.distance
+  live y = label.at.side - echo.side
 
   <g
     class="tick yours"
@@ -138,8 +136,8 @@ view Axes() {
   <g class="axes" aria-hidden="true">
     <text x="-34" y="-90">"L"</text>
     <text x="-34" y="90">"R"</text>
-    for side in [-90, 0, 90] { <line x2={longest} y1={side} y2={side}/> }
-    for meter in 0..=longest / 100 {
+    for side in [-90, 0, 90] { <line x2={strip_length} y1={side} y2={side}/> }
+    for meter in 0..=strip_length / 100 {
       <line x1={meter * 100} x2={meter * 100} y1="-90" y2="90"/>
       <text x={meter * 100} y="128">
         if meter == 0 { "0" } else { "{meter} m" }

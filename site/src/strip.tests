@@ -65,7 +65,7 @@ test "every echo fits on the strip" {
   for number in 1..=catalog.last_number {
     for spot in catalog.room(number).spots {
       (across, down) = (max(spot.x, floor_width - spot.x), max(spot.y, floor_depth - spot.y))
-      expect across * across + down * down <= longest * longest
+      expect across * across + down * down <= strip_length * strip_length
     }
   }
 }

@@ -1,6 +1,6 @@
 // What makes a hidden room fit to be found by ear.
 import ./echoes { Echo, reflections }
-import ./geometry { Point, Wall }
+import ./geometry { Point, Wall, gap_to_line }
 import ./panel { walls_of }
 import ./room { Room, Spot }
 
@@ -37,8 +37,7 @@ fn are_distinct(heard: [Echo]) -> Bool {
 fn gap_to(wall: Wall, point: Point) -> F64 {
   (dx, dy) = (F64(wall.end.x - wall.start.x), F64(wall.end.y - wall.start.y))
   (x, y) = (F64(point.x - wall.start.x), F64(point.y - wall.start.y))
-  along = ((x * dx + y * dy) / (dx * dx + dy * dy)).clamp(0.0, 1.0)
-  (x - along * dx).hypot(y - along * dy)
+  gap_to_line(x, y, dx, dy)
 }
 
 // Walls may meet, as in a corner, but not pass through each other.

@@ -118,3 +118,9 @@ pub fn Wall.reach(self, spot: Point) -> (F64, F64) {
   scale = F64(dx * (@start.y - spot.y) - dy * (@start.x - spot.x)) / F64(dx * dx + dy * dy)
   (F64(-dy) * scale, F64(dx) * scale)
 }
+
+// How far (x, y) is from the nearest part of the line that runs from (0, 0) to (dx, dy).
+pub fn gap_to_line(x: F64, y: F64, dx: F64, dy: F64) -> F64 {
+  along = ((x * dx + y * dy) / (dx * dx + dy * dy)).clamp(0.0, 1.0)
+  (x - along * dx).hypot(y - along * dy)
+}

@@ -1,6 +1,6 @@
 import random { Rng }
 
-fn at(x: Int, y: Int) -> Place { Place { x, y } }
+fn at(x: Int, y: Int) -> Echo { Echo { distance: x, side: y } }
 
 fn plainly(x: Int, y: Int) -> Label { Label { at: at(x, y), has_line: false } }
 
@@ -16,7 +16,7 @@ test "a number moves away from another bead, and has a line only if that isn't e
     == [Label { at: at(152, -38), has_line: true }, Label { at: at(208, -38), has_line: true }]
 }
 
-fn heap(edit rng: Rng, x: Int, y: Int, count: Int) -> List<Place> {
+fn heap(edit rng: Rng, x: Int, y: Int, count: Int) -> List<Echo> {
   spread = 1 + rng.below(60)
   List.filled_by(count, _ => at(x + rng.below(spread), y + rng.below(spread)))
 }
