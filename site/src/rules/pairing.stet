@@ -1,6 +1,8 @@
-// Comparing what two rooms give back from one spot.
+// Comparing what two rooms give back from one spot. This has the code that runs. The rule that it
+// must meet is in specs/pairing, and what follows from that is in proofs/pairing.
 import ./echoes { Echo }
 
+part specs/pairing
 part proofs/pairing
 
 // Two echoes sound alike if they're within this many centimeters, and this many degrees.
@@ -12,60 +14,6 @@ pub fn sound_alike(a: Echo, b: Echo) -> Bool {
 
   (Int(a.distance) - b.distance).abs() <= distance_tolerance
     and (Int(a.side) - b.side).abs() <= side_tolerance
-}
-
-// How far one echo is from another, in centimeters, with each degree counted as 3.
-fn miss(a: Echo, b: Echo) -> Int {
-  (Int(a.distance) - b.distance).abs() + 3 * (Int(a.side) - b.side).abs()
-}
-
-// For each of the hidden room's first few echoes, `partners` has the position of one of the
-// player's that sounds like it, or none. No echo is the partner of two.
-spec fn is_one_to_one(hidden: [Echo], built: [Echo], partners: [Int?]) -> Bool {
-  partners.size <= hidden.size and every i in 0..partners.size {
-    if partners[i] is some(j) {
-      0 <= j < built.size
-        and sound_alike(hidden[i], built[j])
-        and every earlier in 0..i { partners[earlier] != partners[i] }
-    }
-  }
-}
-
-pub spec fn is_pairing(hidden: [Echo], built: [Echo], partners: [Int?]) -> Bool {
-  partners.size == hidden.size and is_one_to_one(hidden, built, partners)
-}
-
-pub fn pair_count(partners: [Int?]) -> Int { partners.count(partner => partner is not none) }
-
-pub spec fn is_largest_pairing(hidden: [Echo], built: [Echo], partners: [Int?]) -> Bool {
-  is_pairing(hidden, built, partners) and every rival: List<Int?> {
-    if is_pairing(hidden, built, rival) { pair_count(rival) <= pair_count(partners) }
-  }
-}
-
-fn total_miss(hidden: [Echo], built: [Echo], partners: [Int?]) -> Int {
-  proved require is_pairing(hidden, built, partners)
-
-  List
-    .filled_by(hidden.size, i => if partners[i] is some(j) { miss(hidden[i], built[j]) } else { 0 })
-    .sum()
-}
-
-// Of the ways to make the most pairs, none has less miss in all.
-spec fn is_best_pairing(hidden: [Echo], built: [Echo], partners: [Int?]) -> Bool {
-  is_largest_pairing(hidden, built, partners) and every rival: List<Int?> {
-    if is_pairing(hidden, built, rival) and pair_count(rival) == pair_count(partners) {
-      total_miss(hidden, built, partners) <= total_miss(hidden, built, rival)
-    }
-  }
-}
-
-// More pairs come before closer ones.
-fn is_as_good(hidden: [Echo], built: [Echo], partners: [Int?], rival: [Int?]) -> Bool {
-  proved require is_pairing(hidden, built, partners) and is_pairing(hidden, built, rival)
-
-  if pair_count(partners) != pair_count(rival) { return pair_count(partners) > pair_count(rival) }
-  total_miss(hidden, built, partners) <= total_miss(hidden, built, rival)
 }
 
 // Pairs as many echoes as can be paired, as closely as they can be. Giving each its nearest partner
@@ -110,11 +58,27 @@ fn best_completion(hidden: [Echo], built: [Echo], chosen: [Int?]) -> List<Int?> 
   best
 }
 
-// Whether every echo of each room can have a partner of its own in the other.
-pub spec fn can_all_pair(hidden: [Echo], built: [Echo]) -> Bool {
-  hidden.size == built.size and any partners: List<Int?> {
-    is_pairing(hidden, built, partners) and pair_count(partners) == hidden.size
-  }
+// More pairs come before closer ones.
+fn is_as_good(hidden: [Echo], built: [Echo], partners: [Int?], rival: [Int?]) -> Bool {
+  proved require is_pairing(hidden, built, partners) and is_pairing(hidden, built, rival)
+
+  if pair_count(partners) != pair_count(rival) { return pair_count(partners) > pair_count(rival) }
+  total_miss(hidden, built, partners) <= total_miss(hidden, built, rival)
+}
+
+pub fn pair_count(partners: [Int?]) -> Int { partners.count(partner => partner is not none) }
+
+fn total_miss(hidden: [Echo], built: [Echo], partners: [Int?]) -> Int {
+  proved require is_pairing(hidden, built, partners)
+
+  List
+    .filled_by(hidden.size, i => if partners[i] is some(j) { miss(hidden[i], built[j]) } else { 0 })
+    .sum()
+}
+
+// How far one echo is from another, in centimeters, with each degree counted as 3.
+fn miss(a: Echo, b: Echo) -> Int {
+  (Int(a.distance) - b.distance).abs() + 3 * (Int(a.side) - b.side).abs()
 }
 
 // Every count, tick and hint is read from `partners`.
@@ -180,65 +144,4 @@ pub fn Comparison.built_ticks(self) -> List<Tick> {
   }
 
   List.filled_by(@built.size, j => Tick { echo: @built[j], is_paired: @partners.has(j) })
-}
-
-// The strip never shows a pair that isn't one, or leaves two echoes apart that sound alike.
-pub proof fn ticks_never_mislead(compared: Comparison) {
-  spec hidden = compared.hidden_ticks()
-  spec built = compared.built_ticks()
-  claim every a in hidden {
-    if a.is_paired {
-      any b in built { b.is_paired and sound_alike(a.echo, b.echo) }
-    }
-  }
-
-  claim every b in built {
-    if b.is_paired {
-      any a in hidden { a.is_paired and sound_alike(a.echo, b.echo) }
-    }
-  }
-
-  claim every a in hidden {
-    every b in built {
-      a.is_paired or b.is_paired or not sound_alike(a.echo, b.echo)
-    }
-  }
-
-  prove every i in 0..hidden.size {
-    every j in 0..built.size {
-      if not hidden[i].is_paired and not built[j].is_paired {
-        not sound_alike(compared.hidden[i], compared.built[j])
-      }
-    }
-  } by {
-    leftovers_differ(compared.hidden, compared.built, compared.partners, i, j)
-  }
-}
-
-// A stray is never closer to one of the hidden room's echoes than the echo that has paired with it.
-pub proof fn the_closer_is_never_the_stray(compared: Comparison, wanted: Int, stray: Int) {
-  require 0 <= wanted < compared.hidden.size, 0 <= stray < compared.built.size
-  require not compared.built_ticks()[stray].is_paired
-  require sound_alike(compared.hidden[wanted], compared.built[stray])
-  claim compared.partners[wanted] is some(partner)
-    and miss(compared.hidden[wanted], compared.built[partner])
-      <= miss(compared.hidden[wanted], compared.built[stray])
-
-  spec swapped = compared.partners.with_item_at(wanted, some(stray))
-  prove is_pairing(compared.hidden, compared.built, swapped)
-}
-
-// Nobody is refused for building exactly the right thing.
-pub proof fn same_echoes_pair(heard: [Echo]) {
-  claim can_all_pair(heard, heard)
-
-  spec partners = range_list(0, heard.size).map(i => some(i))
-  prove is_pairing(heard, heard, partners) and pair_count(partners) == heard.size
-}
-
-// Nor is anybody let off an echo that they have nothing like.
-pub proof fn no_echo_is_overlooked(hidden: [Echo], built: [Echo], partners: [Int?], index: Int) {
-  require is_pairing(hidden, built, partners) and pair_count(partners) == hidden.size
-  require 0 <= index < hidden.size
-  claim any echo in built { sound_alike(hidden[index], echo) }
 }

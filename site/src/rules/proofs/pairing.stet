@@ -1,5 +1,66 @@
-// The counting behind what a comparison shows.
+// What follows from the rule in specs/pairing, and then the counting behind it.
 part of pairing
+
+// The strip never shows a pair that isn't one, or leaves two echoes apart that sound alike.
+pub proof fn ticks_never_mislead(compared: Comparison) {
+  spec hidden = compared.hidden_ticks()
+  spec built = compared.built_ticks()
+  claim every a in hidden {
+    if a.is_paired {
+      any b in built { b.is_paired and sound_alike(a.echo, b.echo) }
+    }
+  }
+
+  claim every b in built {
+    if b.is_paired {
+      any a in hidden { a.is_paired and sound_alike(a.echo, b.echo) }
+    }
+  }
+
+  claim every a in hidden {
+    every b in built {
+      a.is_paired or b.is_paired or not sound_alike(a.echo, b.echo)
+    }
+  }
+
+  prove every i in 0..hidden.size {
+    every j in 0..built.size {
+      if not hidden[i].is_paired and not built[j].is_paired {
+        not sound_alike(compared.hidden[i], compared.built[j])
+      }
+    }
+  } by {
+    leftovers_differ(compared.hidden, compared.built, compared.partners, i, j)
+  }
+}
+
+// A stray is never closer to one of the hidden room's echoes than the echo that has paired with it.
+pub proof fn the_closer_is_never_the_stray(compared: Comparison, wanted: Int, stray: Int) {
+  require 0 <= wanted < compared.hidden.size, 0 <= stray < compared.built.size
+  require not compared.built_ticks()[stray].is_paired
+  require sound_alike(compared.hidden[wanted], compared.built[stray])
+  claim compared.partners[wanted] is some(partner)
+    and miss(compared.hidden[wanted], compared.built[partner])
+      <= miss(compared.hidden[wanted], compared.built[stray])
+
+  spec swapped = compared.partners.with_item_at(wanted, some(stray))
+  prove is_pairing(compared.hidden, compared.built, swapped)
+}
+
+// Nobody is refused for building exactly the right thing.
+pub proof fn same_echoes_pair(heard: [Echo]) {
+  claim can_all_pair(heard, heard)
+
+  spec partners = range_list(0, heard.size).map(i => some(i))
+  prove is_pairing(heard, heard, partners) and pair_count(partners) == heard.size
+}
+
+// Nor is anybody let off an echo that they have nothing like.
+pub proof fn no_echo_is_overlooked(hidden: [Echo], built: [Echo], partners: [Int?], index: Int) {
+  require is_pairing(hidden, built, partners) and pair_count(partners) == hidden.size
+  require 0 <= index < hidden.size
+  claim any echo in built { sound_alike(hidden[index], echo) }
+}
 
 // No echo is the partner of two, so there are as many partners as pairs.
 proof fn partners_are_counted_once(hidden: [Echo], built: [Echo], partners: [Int?]) {
