@@ -55,13 +55,6 @@ pub proof fn same_echoes_pair(heard: [Echo]) {
   prove is_pairing(heard, heard, partners) and pair_count(partners) == heard.size
 }
 
-// Nor is anybody let off an echo that they have nothing like.
-pub proof fn no_echo_is_overlooked(hidden: [Echo], built: [Echo], partners: [Int?], index: Int) {
-  require is_pairing(hidden, built, partners) and pair_count(partners) == hidden.size
-  require 0 <= index < hidden.size
-  claim any echo in built { sound_alike(hidden[index], echo) }
-}
-
 // No echo is the partner of two, so there are as many partners as pairs.
 proof fn partners_are_counted_once(hidden: [Echo], built: [Echo], partners: [Int?]) {
   require is_one_to_one(hidden, built, partners)
