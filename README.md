@@ -1,141 +1,181 @@
 # A Room From Its Echoes
 
-A puzzle for the ears. You stand in a dark room and click your tongue from three spots. Beside it is a workbench, where you slide and turn loose panels until your room gives back the same echoes. Then the lights come on. There are eight rooms that each teach something, and 991 more that are grown from their numbers. The page makes all of its own sound.
+This is a puzzle for the ears, which runs in a web page. You stand in a dark room and click your tongue from three spots. Beside it is a workbench, where you slide and turn loose panels until your room gives back the same echoes. Then the lights come on. The first eight rooms each teach something, and 991 more are grown from their numbers.
 
-It's written in Stet, whose pages are experimental. It has been tried only in Chromium.
+## How to start it
 
-    stet run --watch    # serves it at http://127.0.0.1:8080
-    stet test           # checks the code and runs its tests
-    stet test --scripts # also listens to and watches the built page, which needs Python 3 and Chromium
-    stet prove          # proves its claims
-    stet release        # writes the site to site/dist
+Run this in the project's folder, and then open http://127.0.0.1:8080.
+
+    stet run --watch
+
+The game is written in Stet, whose pages are experimental, and it has been tried only in Chromium.
 
 ## How to play
 
-Wear headphones, and click a spot in the dark room. A later echo is a farther wall, and the ear that hears it says which side. Take a panel from the rack, drag it to slide it, and drag an end to turn it. **Both** plays the two rooms in turn, and **Repeat** keeps them going while you work, or just one of them if you click in it.
+1. Put on headphones, and click a spot in the dark room. A later echo is a farther wall, and the ear that hears it says which side.
+2. Take a panel from the rack. Drag it to slide it, or drag an end to turn it. From the keyboard, a panel's number takes it out, the arrows slide it, and Q and E turn it.
+3. Compare the rooms on each spot's card, which counts the echoes that pair up. **Both** plays the rooms in turn, and **Repeat** keeps them going while you work.
+4. Move the panels until all three spots sound the same in both rooms.
 
-To listen closely, pick one echo with a card's **Earlier** and **Later**, and choose the panel that's to give it. Once you've compared the rooms from that spot, or had help, the pick says how many there are, as in "Echo 3 of 4". **Together** plays both rooms on one clock, with yours higher, so you can slide the panel until the two land as one. If the panel is silent, the bench says why.
+**Try a first match.** In a browser that hasn't played before, open room 1, press 1, tap E 18 times, and tap Right 23 times. The panel now stands upright, 7.3 m across and 2.5 m down, and the headline says "A match, by ear alone!"
 
-The **echo strip** shows each echo as a tick, and **Hint** marks where one could have come from. Match a room without either, and it's marked as matched by ear. **How to play** has sounds to practice on, and the keys. Your benches are saved in the browser, and a room's address opens the same room for a friend.
+In a busier room, pick one echo with **Earlier** and **Later**, and choose the panel that's to give it. **Together** plays both rooms at once, so you can slide the panel until the two echoes land as one.
 
-## The rules
-
-- A wall gives at most one echo to a spot. It gives one when the perpendicular from the spot lands on it, ends included, and no other wall touches that path short of it. Panels that overlap exactly where the path lands give one echo between them. Echoes don't bounce twice.
-- An echo is a distance and a side, and nothing else. Sound is slowed 40 times, which makes 233 ms for each meter to the wall. You always face up the page, and ahead and behind sound the same.
-- Two echoes can pair if they're within 30 cm and 10°. Each has at most one partner.
-- A pair's miss is its difference in centimeters, plus 3 for each degree. Of the ways to make the most pairs, the strip and the hint both take one with the least miss in all. A tie always goes the same way for the same bench.
-- A room matches if no echo of either room is left over, at any spot. Its shape doesn't matter, and nor do panels that nobody hears.
-- A match is judged when a panel is set down, and never while it's passing through. The room then stays lit until you start it over.
-- A press of an arrow, Q or E is one move, however long it's held, and works like a drag. The panel follows, and is set down, judged and saved when the last of those keys comes up. One Undo takes it all back.
-- Escape, leaving the window or making another move calls a held key off, and the panel goes back. So does letting go of ⌘, since a Mac hides the keys that came up under it. A key that's still down then does nothing until it's pressed afresh.
-- Leaving the window calls a drag off too, and so does finding that its button is already up. The panel goes back, with no click and nothing to undo.
-- Tabbing onto a panel chooses it. Leaving the page and coming back never chooses another.
-- The whole bench always fits on the screen. A finger that starts on a panel, or just beside it, moves the panel and not the page. One that starts on empty floor or on a spot scrolls the page.
-- A move answers with a click in your room, unless Repeat is on, or with a chime if it lights the room. So do Undo and Redo, whenever they change the bench.
-- With the strip off, a spot's pairs are counted only once you've heard both rooms from it as they stand.
-- Without the strip or a hint, nothing drawn gives away a dark room's echoes, apart from those counts and the ring's reach. A pick's total only repeats what such a count has said. A click's ring and sweep stop 2.2 m past the farthest echo of either room, and that isn't help.
-- A match is by ear if neither the dark room's ticks nor a hint has been on show since the room was last started over, in any tab. A room keeps its best mark.
-- Starting over forgets the help, even after the room was seen lit. The page can't know what a player remembers.
-- In a tab that has missed another's saves, a move changes only its own panel, and Undo and Redo leave the newer bench alone.
-- A room's number always gives the same spots and walls, since links and saved benches rely on that.
-
-**Listening closely.**
-
-- An echo that's heard alone or in Together is one that the whole click gives, with the same delay and side. A room still matches only on all of its echoes, from all three spots.
-- Each spot has a pick: All echoes, or a number, where Echo 1 is the dark room's nearest. Every echo of the dark room can be picked. Picks aren't saved. Leaving the room or starting over returns them all to All echoes, and a hint returns its own spot's.
-- A pick reads "Echo 3 of 4", and Later stops at the last. The total is the number of echoes that the dark room gives from that spot, whatever is on the bench. A total that's shown is the true one, and the number beside it is never larger.
-- The total is held back until that spot's count has been listened for, the dark room's ticks or a hint have been on show at any spot, or the room is lit. A strip that's on but has shown no ticks doesn't bring it. Until then, a pick reads "Echo 3", and runs up to the room's number of panels.
-- A total that was listened for stays when a move takes the count away, until you leave the room, reload or start over. If a pick is past the last echo when its total appears, it becomes the last, without a click.
-- A step, or a press on a dark room's tick, moves you to that spot and clicks in the dark room. If Repeat is on, it starts again from there with the same rooms instead. Comma and period step the spot where you stand, and do nothing past either end: they make no click, and don't interrupt Repeat.
-- While an echo is picked, the dark room gives that one alone, if it has so many. Your room gives only the chosen panel's, and only its path flashes. Other panels still block it, and panels that share an echo each give it. The ring, the sweep and the beat are those of a whole click.
-- Such a click doesn't count as hearing a room, so it earns no count and shows none of the dark room's ticks. A count that was earned before stays for as long as it would have, and otherwise the card says to listen to all echoes. The first screen's advice to click a spot does go.
-- Together is one click, and then both rooms' echoes, with yours an octave higher. If they would overload, the whole sound is turned down. With All echoes, it counts as hearing both rooms.
-- Repeat keeps to Together as it keeps to one room: until you click another way, or take a hint, after which it plays both in turn.
-- If the chosen panel stands on the floor and gives no echo where you stand, the bench gives the first reason that applies: a panel runs through the spot, the chosen one doesn't face it, or a panel is in the way. It names the lowest-numbered panel that would do. A blocked path is drawn up to the nearest panel in its way, which may be another.
-- Your ticks carry their panels' numbers, the lowest if an echo is shared. The picked tick stands out, and so does the chosen panel's on every strip, pick or no pick.
-- A number is inside the strip, and clear of your ticks and the other numbers. It's beside its own bead and well away from the rest, or else a line joins it to its bead.
-- Picks, Together and the reasons aren't help.
-
-## Limits
-
-- Echoes can't always tell which panel is misplaced. A stray is just the echo that's left over by the closest pairing, so the strip or a hint can still point to a panel that stands on its wall.
-- Stacked panels of different lengths may, in rare places, give two echoes or none, since their ends are rounded to whole centimeters. Exact ends could change the grown rooms, and keeping each room's link matters more.
-- Where several ticks are heaped together, a number's line may pass over another bead or number on its way.
-- A bench that was edited by hand isn't judged until its next move. If it matches, it stays dark until then, and Hint does nothing.
-- If another tab starts the room over, the totals that help or a match brought are held back again. A pick that was past the last echo, and hasn't been stepped since, then goes back to its old number.
-- A crash, or two tabs saving at one instant, can lose the latest moves.
+If you're stuck, the **echo strip** shows each echo as a tick, and **Hint** marks where one could have come from. Both count as *help*, and a match without help is *by ear*. The **How to play** button has sounds to practice on, and all the keys. Your benches are saved in the browser, and a room's address opens the same room for a friend.
 
 ## What's proved
 
-These rules hold for every input to the functions in site/src/rules. The proofs stop there. That the page gives those functions the right room, spot, panels and pick, and turns their answers into the right sounds, words and pictures, is only tested.
+These hold for every input to the functions in site/src/rules.
 
-**Echoes.** The claims speak of exact places on the floor (places.stet), and share no arithmetic with the code.
+- **Echoes.** A wall echoes just when it faces the spot and the path to it is clear. No path or wall is heard twice, even where walls overlap.
+- **Pairs.** Echoes pair one to one, with the most pairs and then the least miss. Of two that could pair with one, the closer is never the stray while the other has it.
+- **Ticks.** The counts agree with the ticks. The other room has one like each paired tick, and no unpaired one like an unpaired tick.
+- **Matches.** A room is accepted just when all its echoes can pair at all three spots, so an exact copy always is. Any other bench has a hint, which names an echo that has no partner.
+- **Panels.** A panel is always wholly on the floor, and may stand wherever a hidden wall can.
+- **Picks.** Any echo may be picked. A pick gives just that echo, and the chosen panel's if it has one, as they are in the whole click. All echoes gives them all.
+- **Totals.** A total is true, and the pick beside it is never larger. It's given just when help has been noted, the room is lit or the spot has had a count.
+- **Silent panels.** A panel has a reason just when it can't echo. It's the first that's true, and blames the lowest-numbered panel that would do.
+- **Tick numbers.** A number's place is on the strip, and apart from your beads and the other numbers. It's nearest its own bead, or is marked for a line.
+- **Moves.** A move changes only its own panel, and lights a dark room just when the bench is accepted. Undo and Redo do nothing unless the saved bench is the one that they expect.
+- **Help.** Until help has been noted, no hint is given, and nor are the dark room's ticks or which ticks pair, unless it's lit. A new match is by ear just when none has been noted.
+- **Progress.** Only starting over darkens a room or forgets the help. Playing never lowers a mark, or changes another room's progress.
 
-- A wall echoes only if some part of it faces the spot squarely, and no wall touches the path before it gets there.
-- Every such path is heard, and only once, even where walls overlap exactly. No wall gives a spot two echoes.
-- So which walls echo is proved. Each echo's distance and side are only tested, and so is finding a panel's two ends from its middle and angle.
-
-**Comparing.**
-
-- Echoes pair one to one, within 30 cm and 10°, and as many pair as can.
-- No other way of making that many pairs has less miss in all. Where two of your echoes could pair with the same one, the closer is never the stray while the other has it. The claims share the code that works out a miss and adds them up, which is only tested.
-- The counts of pairs and strays agree with both rooms' ticks. A paired tick has one like it in the other room, and two unpaired ticks from different rooms never sound alike.
-- Every bench that isn't a match has a hint, which names an echo that has no partner. Which of those it names is only tested.
-- A room is accepted just when all the echoes can be paired at all three spots. An exact copy is always accepted.
-- A panel is always wholly on the floor, and may stand wherever a hidden wall can. That dragging and the keys can get it there is only tested.
-
-**Listening closely.**
-
-- Whatever is picked or chosen, each echo that a click gives is one of the whole click's, with the same distance and side. With All echoes, it gives them all.
-- With an echo picked, the dark room gives just that one, counted from the nearest, or none past its last. Your room gives the chosen panel's echo if its path is clear, even if panels share it, and otherwise none.
-- A total is the number of the dark room's echoes at that spot, and the pick beside it is never larger. Each echo's number is allowed as a pick, and is never changed to another. That Earlier, Later and the keys reach every echo, and stop at the last pick, is only tested.
-- A panel has a reason to be silent just when no click can get to it and straight back. The reason is true, is the first that applies, and blames the lowest-numbered panel that would do. Where a blocked path ends is only tested, as is which panel's number a tick carries.
-- The places that are chosen for a strip's numbers are on the strip, and apart from your beads and each other. Each is nearer its own bead than any other, or is marked for a line. Measuring those gaps is only tested, and so are that a free place is always found and that a digit fits in it.
-
-**Progress and help.** Help is *noted* when the page records that the dark room's ticks or a hint have been on show. That it does so at the right time is only tested.
-
-- A change to the bench lights a dark room just when the panels are accepted. That this waits until a panel is set down is only tested. Starting over isn't judged, so a test shows that an empty floor matches no room.
-- A move changes its own panel and no other. Undo and Redo do nothing unless the saved bench is the one that they expect.
-- A new match is by ear if no help has been noted, and never if some has.
-- Only starting over darkens a room or forgets the help. Nothing that you do in a room lowers a mark, or changes another room's progress.
-- The dark room's ticks, and which ticks pair, are held back until help has been noted or the room is lit. A hint is held back until help has been noted.
-- A pick's total is given just when help has been noted, the room is lit or the spot has had a count. Remembering which spots have had one is only tested.
-
-**Which code may call what.** The compiler checks the claims in app.stet across the whole page, including code that's added later.
-
-- Only two functions write to the browser's storage: one for progress, and one for the strip's switch. That every move is saved by the proved steps above, and that the bench on the screen is the saved one, is only tested.
-- Only the code that holds ticks, hints and totals back, and the Hint button's own, may ask the rules for them.
-- Only the judging, the hint, a spot's count and the headline may ask how many echoes pair, or whether the rooms match. That the count and the headline wait until they may say is only tested.
-- Only the parts that app.stet lists may ask for a room's echoes, such as the click, the strip and a lit room.
-- These catch slips, but don't prove that a dark room stays secret. Any view can read the hidden walls and work out their echoes another way, and no claim says what a view draws. That nothing is given away is only tested.
-
-## What's checked as it runs
-
-- A saved panel that can't be read, or is off the floor, goes back in the rack, and the rest is kept. The page starts afresh only if it can find no list of attempts.
-- A saved attempt with the wrong panels for its room is set aside, apart from its mark, and a move that would make one is refused.
-- The rest of a saved attempt is trusted.
+The compiler also checks the claims in app.stet across the whole page. Only two functions may write to storage, and only the listed parts may ask for a room's echoes, ticks, hints, totals, counts or match. That catches slips, but doesn't prove that a dark room stays secret, since any view can read the hidden walls.
 
 ## What's only tested
 
-- Each echo's distance and side, against worked answers and a separate search for the wall's nearest place. Which paths are clear is also tested, against a ray tracer.
-- That all 999 rooms are fair: every wall can be heard, and each spot's echoes are at least 40 cm apart. A fingerprint pins every room's name, spots and panels.
-- The sound. Tests find the clicks in the samples, and check their timing, balance and pitch, and that Together is the undistorted sum of its parts. test/sound.py plays the built page in Chromium, with Web Audio's output going to a recording, and checks what each ear gets. No test reaches a real sound device, and nobody has yet judged the sound by ear.
-- That the help does get noted, so that ticks and hints appear, and that the strip's live counts never show without it. Random games in two tabs check the lighting and the marks against what was on the screens.
-- That a held key is one move, and that a panel passing through a match lights nothing. Random keys are held, overlapped and called off against a model. Random moves check that each change to the bench is answered once.
-- That without the strip, a count shows just when it's been listened for. Random games, some with picks and Together, check each count against what was played, each sound against the pick and the bench, and each total against the counts that have shown.
-- That nothing else on the page gives a dark room away. test/twins.py plays two rooms that differ only in their hidden walls, by the keys, with every pick at a spot that has had no count, and compares their whole markup after every change.
-- That a panel never follows a mouse whose button is up, and that coming back to the page keeps the chosen panel. test/leaving.py changes tabs and loses releases in Chromium, through DevTools and not from a real desktop.
-- All else that the page draws and does: the ticks and their numbers, counts, picks and their totals, paths, reasons, hints and overlay, which panel a press takes, dragging by mouse and finger, fitting and scrolling on phones, interrupted drags, the keys, Repeat, undo, saving, salvaging what's damaged, and two tabs at once.
+- **The page.** Tests check that it gives the rules the right inputs, and turns their answers into the right sounds, words and pictures. They cover dragging, the keys, Repeat, phones, saving and two tabs.
+- **When things happen.** Random games check that a move is judged only when it's set down, that help is noted when it's on show, and that counts, totals and the headline wait until they may say.
+- **Measuring.** The proofs rely on the code that finds a panel's ends, an echo's distance and side, a miss and the sum of misses, and the gaps on the strip.
+- **Smaller choices.** These are which echo a hint names, where a blocked path ends, which number a tick carries, that a number always finds a place and fits it, and that the controls reach every place and pick.
+- **The rooms.** All 999 are fair: every wall can be heard, each spot's echoes are at least 40 cm apart, and an empty floor is no match. A fingerprint pins them all.
+- **The sound.** Tests check the timing, balance and pitch of the samples, and test/sound.py records what each ear gets in Chromium. No test reaches a real sound device, and nobody has yet judged it by ear.
+- **Secrecy.** test/twins.py plays two rooms that differ only in their hidden walls, and compares their whole markup after every change.
+- **Leaving the window.** test/leaving.py changes tabs and loses mouse releases through Chromium's DevTools, and not from a real desktop.
 
-The hidden walls aren't drawn until a match, but they're in the page's code for anyone who looks.
+## The rules
+
+### Echoes
+
+- A wall gives a spot one echo if the perpendicular from the spot lands on it, ends included, and no other wall touches that path short of it. Panels that overlap exactly where the path lands give one echo between them. Echoes don't bounce twice.
+- An echo is only a distance and a side. Sound is slowed 40 times, which makes 233 ms for each meter to the wall. You always face up the page, and ahead and behind sound the same.
+- If the chosen panel stands on the floor and gives no echo where you stand, the bench gives the first reason that applies: a panel runs through the spot, the chosen one doesn't face it, or a panel is in the way. It names the lowest-numbered panel that would do. A blocked path is drawn up to the nearest panel in its way, which may be another.
+
+### Matching
+
+- Two echoes can pair if they're within 30 cm and 10°, and each has at most one partner. One of yours that's left over is a *stray*.
+- A pair's *miss* is its difference in centimeters, plus 3 for each degree. Of the ways to make the most pairs, the strip and the hint both take one with the least miss in all. A tie always goes the same way for the same bench.
+- A room matches if no echo of either room is left over at any spot, whatever is picked. Its shape doesn't matter, and nor do panels that nobody hears.
+- A match is judged when a panel is set down, and never while it's passing through. The room then stays lit until you start it over.
+
+### Moving panels
+
+- A drag is one move, and so is a press of an arrow, Q or E, however long it's held. The panel follows, and is set down, judged and saved when the button or the last of those keys comes up. One Undo takes it all back.
+- Escape, leaving the window or making another move calls a move off. So does finding that a drag's button is already up, or letting go of ⌘ with a key held, since a Mac hides the keys that came up under it. The panel goes back, with no click and nothing to undo, and a key that's still down does nothing until it's pressed afresh.
+- A move answers with a click in your room, unless Repeat is on, or with a chime if it lights the room. So do Undo and Redo, whenever they change the bench.
+- Tabbing onto a panel chooses it. Leaving the page and coming back never chooses another.
+- The whole bench always fits on the screen. A finger that starts on a panel, or just beside it, moves the panel and not the page. One that starts on empty floor or on a spot scrolls the page.
+
+### Picks, Together and Repeat
+
+- Each spot has a pick: All echoes, or a number, where Echo 1 is the dark room's nearest. Every echo of the dark room can be picked. Picks aren't saved. Leaving the room or starting over returns them all to All echoes, and a hint returns its own spot's.
+- A step, or a press on a dark room's tick, moves you to that spot and clicks in the dark room. If Repeat is on, it starts again from there with the same rooms instead. Comma and period step the spot where you stand. Past either end they make no click, and don't interrupt Repeat.
+- While an echo is picked, the dark room gives that one alone, if it has so many. Your room gives only the chosen panel's, and only its path flashes. Other panels still block it, and panels that share an echo each give it. The ring, the sweep and the beat are those of a whole click.
+- Together is one click, and then both rooms' echoes, with yours an octave higher. If they would overload, the whole sound is turned down.
+- An echo that's heard alone or in Together is one that the whole click gives, with the same delay and side.
+- Repeat plays both rooms in turn, unless you click in just one or press Together. It keeps to that until you click another way, or take a hint, after which it plays both in turn again.
+
+### Counts and totals
+
+- With the strip off, a spot's pairs are counted only once you've heard both rooms from it as they stand. Together counts as hearing both.
+- A click for one picked echo doesn't count as hearing a room, so it earns no count and shows none of the dark room's ticks. An earlier count stays for as long as it would have, and otherwise the card says to listen to all echoes. The first screen's advice to click a spot does go.
+- A pick reads "Echo 3 of 4", and Later stops at the last. The total is the number of echoes that the dark room gives from that spot, whatever is on the bench, and the number beside it is never larger.
+- The total is held back until that spot's count has been listened for, you've had help at any spot, or the room is lit. Until then, a pick reads "Echo 3", and runs up to the room's number of panels. One that's past the last echo becomes the last when its total appears, without a click. A total that was listened for outlasts its count, until you leave the room, reload or start over.
+
+### The strip and help
+
+- Your ticks carry their panels' numbers, the lowest if an echo is shared. The picked tick stands out, and so does the chosen panel's on every strip, pick or no pick.
+- A number is inside the strip, and clear of your ticks and the other numbers. It's beside its own bead and well away from the rest, or else a line joins it to its bead.
+- You've had help if the dark room's ticks or a hint have been on show, in any tab, since the room was last started over. A strip that's on but has shown none of those ticks isn't help, and nor are picks, Together and the reasons.
+- A match is by ear if you've had no help, and a room keeps its best mark. Starting over forgets the help even after the room was seen lit, since the page can't know what you remember.
+- Without help, nothing drawn gives away a dark room's echoes, apart from the counts, the totals that repeat them, and the ring's reach. A click's ring and sweep stop 2.2 m past the farthest echo of either room, and that isn't help.
+
+### Saving
+
+- A room's number always gives the same spots and walls, since links and saved benches rely on that.
+- In a tab that has missed another's saves, a move changes only its own panel, and Undo and Redo leave the newer bench alone.
+- A save is checked as it's read. A panel that can't be read, or is off the floor, goes back in the rack. An attempt with the wrong panels for its room is set aside, apart from its mark, and a move that would make one is refused. The rest is kept and trusted.
+
+## Limits
+
+**Echoes and help**
+
+- Echoes can't always tell which panel is misplaced, so the strip or a hint can point to a panel that stands on its wall.
+- Stacked panels of different lengths may, in rare places, give two echoes or none, since their ends are rounded to whole centimeters. Exact ends could change the room behind a link.
+- A room counts as heard when its click begins, so a count can appear before any echo has sounded.
+- Repeat keeps to your last click only if that's still sounding when you switch it on.
+- The hidden walls aren't drawn until a match, but they're in the page's code for anyone who looks.
+
+**Keys and screens**
+
+- With a Russian keyboard layout, the letter keys do nothing, so no key turns a panel. Ctrl+Z still works.
+- Holding R or S flips its switch at every repeat of the key.
+- On a phone, the cards don't scroll to the spot where you stand.
+- A swipe from the rack onto the floor brings that panel along, even if it's already standing. Undo takes it back.
+- In a light high-contrast theme, the ticks are pale, and no card is marked as the spot where you stand.
+- Where several ticks are heaped together, a number's line may pass over another bead or number.
+
+**Saves and tabs**
+
+- Once you leave a random room, only its address brings its saved bench back, and Back doesn't.
+- Switching the strip on in one tab can show ticks in a hidden one, which costs a match by ear.
+- A move in another tab empties Undo, even if it's in a different room.
+- If another tab starts the room over, the totals that help or a match brought are held back again. A pick that was past the last echo, and hasn't been stepped since, then goes back to its old number.
+- A crash, or two tabs saving at one instant, can lose the latest moves.
+- If no list of attempts can be read from a save, as when it's cut short, the page starts afresh with no message. The old text stays in storage as `progress.unread`.
+- A bench that was edited by hand isn't judged until its next move. If it matches, it stays dark until then, and Hint does nothing.
 
 ## The code
 
-site/src/rules has no vars or views. Read it in the order places, geometry, echoes, pairing, room, attempt, progress, aids, closely, silence and labels. The longer proofs are in its folder proofs. Above the rules, game, hands and listening hold the page's state, speaker is the one file that touches Web Audio, and most of the rest are views, each beside its styles and tests. Changing how rooms are grown changes the room behind each link, so a test pins them all.
+    stet test           # checks the code and runs its tests
+    stet test --scripts # also runs the scripts in test/, which need Python 3 and Chromium
+    stet prove          # proves the claims
+    stet release        # writes the site to site/dist
+
+**The rules** are in site/src/rules, and have no vars or views. Read them in this order.
+
+| Files | What they hold |
+|-|-|
+| places, geometry, echoes | What a clear path is, how one is found, and what comes back along it |
+| panel, layout | Where one panel may stand, and a whole bench of them |
+| pairing, room, hint | Comparing two rooms, accepting a match, and choosing a hint |
+| tour, catalog, fairness | The first eight rooms, the grown ones, and what makes a room fit to play |
+| attempt, progress | What's saved, and the steps that change it |
+| closely, silence | What a pick gives, and why a panel is silent |
+| memory, aids | What's been heard, and which ticks, hints and totals may be shown |
+| grip, hold | How a panel follows a pointer, and a move that's under way |
+| labels, synth | Where the ticks' numbers go, and the samples of every sound |
+
+The rule that a pairing must meet is in specs/, and the longer proofs are in proofs/. Never merge a spec, a claim or a test's model with the code that it checks, or one slip could change both.
+
+**The page** is in site/src, where app has its frame and the claims on which code may call what.
+
+| Files | What they hold |
+|-|-|
+| game | The open room, its saved attempt, and Undo |
+| hands, focus, keys | The chosen panel and its moves, choosing by Tab, and the keyboard |
+| listening, speaker | Clicks and Repeat, and the only code that touches Web Audio |
+| heard, picks, strip_switch, comparisons | What's been heard, each spot's pick, the strip's switch, and how the rooms compare |
+| dark_room, lit_room, bench, floor, spots | The two floors, and what they have in common |
+| stations, strip | Each spot's card, and its ticks |
+| hints, reasons, words | A hint, a silent panel's reason, and the words for lengths and echoes |
+| headline, room_picker, help | The room's name and result, going between rooms, and How to play |
+
+**Tests and styles** lie beside their files. The page tests that span several files are named for their subject: numbers, phones, saving, strays, together and totals. They share their steps in player.tests, and write and read saves through saves.tests. The scripts in test/ open the built page through chromium.py.
 
 The page uses Stet's look, icons, dialog, tooltips, shortcuts and extra/undo. It leaves these parts:
 
 - extra/zoomable and extra/gestures move a whole picture. Here single panels move, and both floors have to stay at one scale.
-- extra/panes would let the floors differ in size, for the same reason.
+- extra/panes would let the floors differ in size.
 - Tabs would hide two of the spots, and a move has to be watched from all three.
 - Toasts go away by themselves, and the result should stay beside the lit room.
